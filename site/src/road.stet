@@ -1,0 +1,82 @@
+// The road and the urn that builds it. Only this file can lay a tile or add a bead to a road's urn,
+// so the claims here hold whatever the rest of the page does.
+import random
+import ./color { Color }
+import ./urn { Bead, Urn, starting_beads, starting_beads_per_color }
+
+pub const lanes = 5
+
+pub type Seed = Int where 1 <= it <= 99_999_999, "Use a whole number from 1 to 99999999."
+
+// `bead` is the position in the urn of the bead that was drawn for this tile.
+pub data Tile { color: Color, bead: Size, is_touched: Bool = false }
+
+// Tiles are numbered from 0, left to right and then row by row.
+pub type Road { pub readonly seed: Seed, pub readonly urn: Urn, pub readonly tiles: List<Tile> }
+  // The urn holds its starting beads, and one bead of the same color for each tile that's touched.
+  claim @urn.beads.size == starting_beads + @tiles.count(tile => tile.is_touched)
+  claim every color: Color {
+    @urn.count(color)
+      == starting_beads_per_color + @tiles.count(tile => tile.is_touched and tile.color == color)
+  }
+  // Each tile has the color of the bead that was drawn for it.
+  claim every tile in @tiles {
+    tile.bead < @urn.beads.size and @urn.beads[tile.bead].color == tile.color
+  }
+  claim every method { keeps_tiles(old self, self) }
+
+// No tile that has been laid is removed or recolored, and none that was touched can be touched
+// anew.
+pub spec fn keeps_tiles(before: Road, after: Road) -> Bool {
+  before.tiles.size <= after.tiles.size and every i, tile in before.tiles {
+    after.tiles[i].color == tile.color and (after.tiles[i].is_touched or not tile.is_touched)
+  }
+}
+
+pub fn Road.new(seed: Seed) -> Road { Road { seed, urn: Urn(), tiles: [] } }
+
+// How many rows have been laid.
+pub fn Road.rows(self) -> Size { @tiles.size / lanes }
+
+// Picks one of `beads` beads for a tile, each equally likely. Every tile has a generator of its
+// own, so its luck depends on nothing but the seed.
+fn pick(seed: Seed, tile: Size, beads: Size) -> Size {
+  require beads > 0
+  claim result < beads
+
+  var generator = random.stream(seed, tile)
+  generator.below(beads)
+}
+
+// Draws a bead from the urn as it is now, lays a tile of that color, and puts the bead back.
+pub fn Road.lay_tile(edit self) {
+  spec drawn = pick(old @seed, old @tiles.size, old @urn.beads.size)
+  claim @tiles == old @tiles + [Tile { color: @urn.beads[drawn].color, bead: drawn }]
+  claim identical(@urn, old @urn) and @seed == old @seed
+
+  bead = pick(@seed, @tiles.size, @urn.beads.size)
+  @tiles.push(Tile { color: @urn.beads[bead].color, bead })
+}
+
+// Of all the picks that could be made, as many give a color as the urn's count of it says.
+pub proof fn odds_match_counts(urn: Urn, color: Color) {
+  claim range_list(0, urn.beads.size).count(at => urn.beads[at].color == color) == urn.count(color)
+}
+
+// Drops a bead of the tile's color into the urn, unless this tile has already done so.
+pub fn Road.touch(edit self, number: Size) {
+  require number < @tiles.size
+  spec tile = old @tiles[number]
+  claim if tile.is_touched {
+    identical(self, old self)
+  } else {
+    @urn.beads == old @urn.beads + [Bead { color: tile.color, tile: number }]
+  }
+
+  claim @tiles.size == old @tiles.size and @seed == old @seed
+  claim every i, was in old @tiles { @tiles[i].is_touched == (was.is_touched or i == number) }
+
+  if @tiles[number].is_touched { return }
+  @tiles[number].is_touched = true
+  @urn.add(Bead { color: @tiles[number].color, tile: number })
+}
