@@ -3,15 +3,15 @@
 import ./color { Color }
 import ./road { lanes }
 
-pub const ticks_per_second = 50
+pub const ticks_per_second = 40
 
 // A tile is this many units wide, and this many long.
 pub const tile_size = 10_000
 pub const road_width = lanes * tile_size
 
-pub const top_speed = 1400
+pub const top_speed = 1600
 pub const hop_length = 2 * tile_size
-pub const fall_ticks = 45
+pub const fall_ticks = 32
 
 // Below this speed the ball speeds up wherever it is, so it can't stall.
 const crawl_speed = 500
@@ -33,10 +33,10 @@ pub table Steer | direction: Int {
 data Handling { pace: Speed, pull: Int, grip: Int }
 
 table handling_on(surface: Color?) -> Handling {
-  some(:red)   => Handling { pace: top_speed, pull: 45, grip: 130 }
-  some(:green) => Handling { pace: 560, pull: 45, grip: 380 }
-  some(:blue)  => Handling { pace: 850, pull: 6, grip: 30 }
-  else         => Handling { pace: 800, pull: 10, grip: 80 }
+  some(:red)   => Handling { pace: top_speed, pull: 60, grip: 150 }
+  some(:green) => Handling { pace: 500, pull: 40, grip: 380 }
+  some(:blue)  => Handling { pace: 650, pull: 8, grip: 30 }
+  else         => Handling { pace: 600, pull: 12, grip: 80 }
 }
 
 pub type Motion = rolling | hopping(from: Int) | falling(ticks: Int)
@@ -84,7 +84,7 @@ fn Ball.accelerate(edit self, steer: Steer, handling: Handling, bend: Bend) {
   @speed = min(@speed + push + (handling.pace - @speed) * handling.pull / 1000, top_speed)
 
   // A bend throws the ball outward, by the square of its speed.
-  @drift -= bend * @speed * @speed / 4_000_000
+  @drift -= bend * @speed * @speed / 3_600_000
 
   // This rounds away from zero, so that the ball does come to run straight.
   slip = steer.direction * steering_speed - @drift

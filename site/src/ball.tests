@@ -45,7 +45,7 @@ test "a ball that leaves the road is put back mid-row at a standstill" {
   var ball = cruising
   while ball.motion == :rolling { ball = driven(ball, :green, steer, 1) }
   expect ball.contact() is none and not (0 <= ball.across < 50_000)
-  expect driven(ball, :green, steer, 45) == Ball { across: 25_000, along: ball.along, speed: 0 }
+  expect driven(ball, :green, steer, 32) == Ball { across: 25_000, along: ball.along, speed: 0 }
 }
 
 test "the ball gets going on any color" {

@@ -38,6 +38,10 @@ pub fn Road.new(seed: Seed) -> Road { Road { seed, urn: Urn(), tiles: [] } }
 // How many rows have been laid.
 pub fn Road.rows(self) -> Size { @tiles.size / lanes }
 
+pub fn Road.is_touched(self, number: Size) -> Bool {
+  number < @tiles.size and @tiles[number].is_touched
+}
+
 // Picks one of `beads` beads for a tile, each equally likely. Every tile has a generator of its
 // own, so its luck depends on nothing but the seed.
 fn pick(seed: Seed, tile: Size, beads: Size) -> Size {
@@ -56,6 +60,11 @@ pub fn Road.lay_tile(edit self) {
 
   bead = pick(@seed, @tiles.size, @urn.beads.size)
   @tiles.push(Tile { color: @urn.beads[bead].color, bead })
+}
+
+// Lays tiles until the road is `rows` long.
+pub fn Road.extend_to(edit self, rows: Size) {
+  while @tiles.size < rows * lanes { @lay_tile() }
 }
 
 // Of all the picks that could be made, as many give a color as the urn's count of it says.

@@ -1,0 +1,84 @@
+// One race: the ball on its road, the clock, and how it all ends.
+import ./ball { Ball, Bend, Steer, ticks_per_second }
+import ./bends
+import ./color { Color }
+import ./road { Road, Seed, keeps_tiles, lanes }
+import ./urn { Urn }
+
+pub const course_rows = 240
+
+// This many rows are laid in front of the ball's own. The player sees them all, and no others.
+pub const sight_rows = 12
+
+pub const seconds_allowed = 60
+pub const ticks_allowed = seconds_allowed * ticks_per_second
+
+pub type Ending = finished | taken_over(Color) | sunset
+
+pub type Race {
+  pub readonly road: Road,
+  pub readonly bends: List<Bend>,
+  pub readonly ball: Ball = Ball {},
+  pub readonly ticks: Size = 0,
+}
+  claim @bends.size == course_rows and @ticks <= ticks_allowed
+  // There's always road under the ball and ahead of it, but no tile is drawn before it's in sight.
+  claim @road.tiles.size == rows_in_sight(@ball) * lanes
+
+pub fn Race.new(seed: Seed) -> Race {
+  var road = Road(seed)
+  road.extend_to(rows_in_sight(Ball {}))
+  Race { road, bends: bends.lay_out(seed, course_rows) }
+}
+
+fn rows_in_sight(ball: Ball) -> Size { min(ball.row() + 1 + sight_rows, course_rows) }
+
+// This is none while the race is still on.
+pub fn Race.ending(self) -> Ending? {
+  // Nobody finishes with a color over the limit, and nobody who keeps under it is taken over.
+  claim (result is some(:taken_over(_))) == any color: Color { has_taken_over(@road.urn, color) }
+  claim if result is some(:taken_over(color)) { has_taken_over(@road.urn, color) }
+  claim if result is some(:finished) { @ball.row() >= course_rows }
+  claim if result is some(:sunset) { @ticks == ticks_allowed and @ball.row() < course_rows }
+  claim if result is none { @ticks < ticks_allowed and @ball.row() < course_rows }
+
+  leader = @road.urn.leader()
+  if has_taken_over(@road.urn, leader) { return :taken_over(leader) }
+  if @ball.row() >= course_rows { return :finished }
+  if @ticks >= ticks_allowed { return :sunset }
+  none
+}
+
+// A color takes over once it has more than half of the beads.
+fn has_taken_over(urn: Urn, color: Color) -> Bool { 2 * urn.count(color) > urn.beads.size }
+
+// How many more tiles of this color, with no others between, would make it take over.
+pub fn tiles_to_takeover(urn: Urn, color: Color) -> Int {
+  spec count = urn.count(color)
+  spec size = urn.beads.size
+  claim 2 * (count + result) > size + result and 2 * (count + result - 1) <= size + result - 1
+
+  urn.beads.size - 2 * urn.count(color) + 1
+}
+
+// The color under the ball, if it's touching the road.
+pub fn Race.surface(self) -> Color? { @road.tiles.get(try @ball.contact())?.color }
+
+// Runs the race for one tick.
+pub fn Race.step(edit self, steer: Steer) {
+  spec is_on = (old self).ending() is none
+  claim if is_on { @ticks == old @ticks + 1 } else { identical(self, old self) }
+  claim keeps_tiles(old @road, @road)
+
+  // The tile under the ball is touched, and no other is, whether it's old or new.
+  claim every i, tile in @road.tiles {
+    tile.is_touched == (old @road.is_touched(i) or (is_on and old @ball.contact() == some(i)))
+  }
+
+  if @ending() is not none { return }
+  surface = @surface()
+  if @ball.contact() is some(tile) { @road.touch(tile) }
+  @ball.advance(steer, surface, @bends[@ball.row()])
+  @road.extend_to(rows_in_sight(@ball))
+  @ticks += 1
+}
