@@ -1,0 +1,33 @@
+// Paints the whole scene, from the back to the front.
+import browser
+import ../game
+import ./camera { Camera, place_between }
+import ./marble
+import ./pen { Pen, fit }
+import ./sky
+import ./track
+
+pub view Scene() {
+  <canvas class="scene" role="img" aria-label="The road" on.mount={await animate(element)}></canvas>
+}
+
+fn animate(canvas: HTMLCanvasElement) {
+  pen = canvas.get_context("2d") else return
+  var last_frame = await Window.next_frame()
+  loop {
+    now = await Window.next_frame()
+    game.pass_time(now - last_frame)
+    last_frame = now
+    (width, height) = fit(canvas, pen)
+    draw(pen, width, height)
+  }
+}
+
+fn draw(pen: Pen, width: F64, height: F64) {
+  race = game.run.race
+  place = place_between(game.ball_before, race.ball, game.tick_progress)
+  camera = Camera(width, height, place.row, race.bends)
+  sky.draw(pen, camera, race)
+  track.draw(pen, camera, race)
+  marble.draw(pen, camera, race.ball, place)
+}
