@@ -3,7 +3,7 @@ import browser
 import math { pi, tau }
 import ../ball { Ball, fall_ticks, hop_length, tile_size }
 import ./camera { Camera, Place, Point }
-import ./pen { Pen, stroke }
+import ./brushes { Pen, stroke }
 
 pub fn draw(pen: Pen, camera: Camera, ball: Ball, place: Place) {
   ground = camera.point(place.lane, place.row)

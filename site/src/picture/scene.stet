@@ -2,8 +2,9 @@
 import browser
 import ../game
 import ./camera { Camera, place_between }
+import ./jar
 import ./marble
-import ./pen { Pen, fit }
+import ./brushes { Pen, fit }
 import ./sky
 import ./track
 
@@ -28,6 +29,10 @@ fn draw(pen: Pen, width: F64, height: F64) {
   place = place_between(game.ball_before, race.ball, game.tick_progress)
   camera = Camera(width, height, place.row, race.bends)
   sky.draw(pen, camera, race)
+
+  is_below_road = race.ball.motion is :falling(_)
+  if is_below_road { marble.draw(pen, camera, race.ball, place) }
   track.draw(pen, camera, race)
-  marble.draw(pen, camera, race.ball, place)
+  jar.draw(pen, camera, race, game.tosses)
+  if not is_below_road { marble.draw(pen, camera, race.ball, place) }
 }

@@ -3,7 +3,7 @@
 import browser
 import ../race { Race, ticks_allowed }
 import ./camera { Camera, Point, mix }
-import ./pen { Pen, faded, fill_circle, fill_shape, glow, scatter }
+import ./brushes { Pen, faded, fill_circle, fill_shape, glow, scatter }
 
 pub fn draw(pen: Pen, camera: Camera, race: Race) {
   dusk = F64(race.ticks) / F64(ticks_allowed)

@@ -5,7 +5,7 @@ import ../color { Color }
 import ../race { Race, course_rows, sight_rows }
 import ../road { Tile, lanes }
 import ./camera { Camera, Point, rows_behind }
-import ./pen { Pen, faded, fill_shape, stroke_line }
+import ./brushes { Pen, faded, fill_shape, stroke_line }
 
 const deck_paint = "#151233"
 
