@@ -2,8 +2,82 @@
 
 @palette { color: #8f7bff; buttons: ink }
 
-body { margin: 0; background: #0d0b24; }
+:root {
+  --night: #0d0b24;
+  --panel: #151233;
+  --ink: #f4efff;
+  --soft-ink: #bdb3e0;
+  --radius: 12px;
+  --font-heading: "Iowan Old Style", "Palatino Linotype", Palatino, Georgia, serif;
+}
 
-main { position: fixed; inset: 0; overflow: hidden; color: #f4efff; background: #0d0b24; }
+body { margin: 0; background: var(--night); }
+main { position: fixed; inset: 0; overflow: hidden; color: var(--ink); background: var(--night); outline: none; }
+h1, h2, p { margin: 0; }
 
-.scene { position: absolute; inset: 0; width: 100%; height: 100%; }
+/* The stage is the canvas and all that's laid over it, which is sized by the stage. */
+.stage { position: absolute; inset: 0; container-type: size; user-select: none; -webkit-user-select: none; }
+.wheel, .scene { position: absolute; inset: 0; width: 100%; height: 100%; touch-action: none; }
+
+.count {
+  position: absolute;
+  inset: 42% 0 auto;
+  font: 700 26cqh/1 var(--font-heading);
+  text-align: center;
+  text-shadow: 0 0 0.12em var(--night), 0 0.03em 0.3em var(--night);
+  pointer-events: none;
+  animation: arrive 0.3s ease-out;
+}
+
+@keyframes arrive { from { opacity: 0; scale: 1.12; } }
+
+.hint { color: var(--soft-ink); font-size: 0.875rem; }
+.with-touch { display: none; }
+
+@media (pointer: coarse) {
+  .with-keys { display: none; }
+  .with-touch { display: block; }
+}
+
+.pause { width: 18rem; text-align: center; background: var(--panel); }
+
+/* The title's panel is beside the stage, or below it on an upright screen. */
+main { --title-width: min(28rem, 52vw); }
+.at-title .stage { left: var(--title-width); }
+
+.title {
+  position: absolute;
+  inset: 0 auto 0 0;
+  width: var(--title-width);
+  display: grid;
+  align-content: safe center;
+  gap: 1.25rem;
+  padding: 1.5rem clamp(1.25rem, 3vw, 2.5rem);
+  overflow-y: auto;
+  font-size: 1rem;
+  background: linear-gradient(#1b1646, var(--night));
+}
+
+.title h1 { font-size: clamp(1.6rem, 6.5vmin, 3.3rem); line-height: 1.04; }
+.title .lead { font-size: 1.12em; }
+.title .start { min-height: 3.25rem; font-size: 1.125rem; }
+
+.spectrum {
+  color: transparent;
+  background: linear-gradient(90deg, #ff5468 10%, #ffcb3d 38%, #2fcf8b 62%, #4aa8ff 90%);
+  background-clip: text;
+}
+
+.surfaces { display: grid; grid-template-columns: 1fr 1fr; gap: 0.7rem 0.5rem; margin: 0; padding: 0; }
+.surfaces li { display: flex; align-items: center; gap: 0.55rem; margin: 0; }
+.swatch { flex: none; width: 1.9em; height: 1.9em; border-radius: 0.35em; }
+
+@media (orientation: portrait) {
+  .at-title .stage { inset: 0 0 62% 0; }
+  .title { inset: 38% 0 0; width: auto; gap: 0.8rem; padding-block: 1rem; font-size: 0.92rem; }
+}
+
+.results { position: absolute; inset: 0; display: grid; align-content: safe center; overflow-y: auto; background: #0d0b24eb; }
+.sheet { display: grid; grid-template-columns: minmax(0, 1fr); gap: 1.1rem; width: 100%; max-width: 72rem; margin: 0 auto; padding: 1.5rem clamp(1rem, 4vw, 3rem); }
+.sheet header { display: flex; flex-wrap: wrap; align-items: center; justify-content: space-between; gap: 1rem; }
+.sheet h1 { font-size: clamp(1.8rem, 6vmin, 2.8rem); }

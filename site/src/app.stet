@@ -1,5 +1,58 @@
+// The page: the scene, whichever screen is over it, and the keys and touches that reach them.
+import ./controls
+import ./game
 import ./picture/scene { Scene }
+import ./screens/pause { Pause }
+import ./screens/results { Results }
+import ./screens/title { Title }
+
+// A key that's let go in another window is never reported, so leaving lets go of them all.
+task pause_on_leaving {
+  loop {
+    await Window.wait_for(["blur", "visibilitychange"])
+    controls.release_all()
+    game.pause()
+  }
+}
+
+fn press_key(event: KeyEvent) {
+  if event.ctrl or event.meta or event.alt or game.phase == :title { return }
+  if game.is_under_way and controls.press_key(event.code) { event.prevent_default() }
+  if event.repeat { return }
+  match event.code {
+    "KeyP" | "Escape" => game.pause()
+    "KeyR" => game.start()
+    else => return
+  }
+
+  event.prevent_default()
+}
 
 view Page() {
-  <main class="dark"><Scene/></main>
+  <main
+    class="dark"
+    class.at-title={game.phase == :title}
+    on.keydown={press_key(event)}
+    on.keyup={controls.release_key(event.code)}
+  >
+    <div class="stage">
+      <div
+        class="wheel"
+        on.pointerdown={controls.press_pointer(event)}
+        on.pointermove={controls.move_pointer(event)}
+        on.pointerup={controls.release_pointer(event)}
+        on.pointercancel={controls.release_pointer(event)}
+        on.contextmenu.prevent={}
+      >
+        <Scene/>
+      </div>
+      if game.count is some(count) { <p class="count" role="status" key={count}>"{count}"</p> }
+    </div>
+    match game.phase {
+      :title => <Title/>
+      :paused => <Pause/>
+      :results => if game.run.race.ending() is some(ending) { <Results ending={ending}/> }
+      else => {}
+    }
+  </main>
 }

@@ -1,21 +1,49 @@
-import test_tabs { BrowserTab, css, open_tab, wait }
+import test_tabs { css, wait }
 import ./color { Color }
+import ./helpers { color_shown, open_game, start_race }
 
 with test_tabs
 
-// The color of bead or tile that a canvas shows at this point, if it shows one.
-fn color_shown(tab: BrowserTab, canvas: Str, x: F64, y: F64) -> Color? {
-  pixel = tab.color_at(css(canvas), x, y)
-  Color.all.first_where(color => color.paint == "#{pixel.r.hex(2)}{pixel.g.hex(2)}{pixel.b.hex(2)}")
-}
-
 test "the urn is painted with three beads of each color" {
-  tab = open_tab("/")
-  wait(20ms)
+  tab = open_game()
+  tab.click("Start the race")
+  wait(100ms)
   beads = List.filled_by(12, i => {
     (distance, angle) = (13.53 * (F64(i) + 0.6).sqrt(), F64(i) * 2.4)
     color_shown(tab, ".scene", 640.0 + distance * angle.cos(), 148.0 + distance * angle.sin())
   })
 
   expect Color.all.map(color => beads.count(bead => bead == color)) == [3, 3, 3, 3]
+}
+
+test "a race starts after a count of three, and a driver who only falls off meets the sunset" {
+  tab = open_game(frame_rate: 4)
+  tab.click("Start the race")
+  for count in ["3", "2", "1"] {
+    expect tab.texts(css(".count")) == [count]
+    wait(750ms)
+  }
+
+  tab.key_down("left")
+  wait(62s)
+  expect tab.is_visible("The sun went down")
+  tab.click("Race again")
+  expect tab.texts(css(".count")) == ["3"] and not tab.is_visible("The sun went down")
+}
+
+test "P and Escape pause a race, and going on counts down again" {
+  key = each("p", "escape")
+  tab = start_race()
+  tab.press(key)
+  expect tab.is_visible("Paused")
+  tab.press(key)
+  expect not tab.is_visible("Paused") and tab.texts(css(".count")) == ["3"]
+}
+
+test "leaving the tab pauses the race" {
+  tab = start_race()
+  tab.hide()
+  tab.show()
+  tab.click("Menu")
+  expect tab.is_visible("Start the race")
 }

@@ -1,7 +1,9 @@
-// The race that's on the screen.
-import ./ball { Ball, ticks_per_second, tile_size }
+// The race that's on the screen, and the stages before and after it.
+import ./ball { Ball, Steer, ticks_per_second, tile_size }
+import ./controls
 import ./picture/jar { Toss }
 import ./pilot
+import ./road { Seed }
 import ./run { Run }
 
 const tick_ms = 1000.0 / F64(ticks_per_second)
@@ -10,14 +12,61 @@ const tick_ms = 1000.0 / F64(ticks_per_second)
 const longest_frame_ms = 250.0
 
 const toss_ms = 700.0
+const ticks_per_count = 24
+const ending_ticks = 60
 
-pub var run = Run(7)
+// In `ending` the last moment of the race is held for a while, before the results.
+pub type Phase =
+  | title
+  | countdown(ticks_left: Int)
+  | racing
+  | paused
+  | ending(ticks_left: Int)
+  | results
+
+pub var phase = Phase.title
+pub var seed: Seed = 7
+pub var run = Run(@seed)
 pub var tosses: List<Toss> = []
 
 // The ball as it was a tick ago, and the time that has passed since the latest tick.
 pub var ball_before = Ball {}
 var spare_ms = 0.0
 pub live tick_progress = @spare_ms / tick_ms
+
+pub live is_under_way = @phase is :countdown(_) | :racing
+
+pub live count: Int? = if @phase is :countdown(ticks) {
+  ticks.ceil_div(ticks_per_count)
+} else {
+  none
+}
+
+pub fn start() {
+  reset()
+  count_down()
+}
+
+pub fn pause() {
+  if @is_under_way { @phase = :paused }
+}
+
+pub fn count_down() {
+  @phase = :countdown(3 * ticks_per_count)
+  @spare_ms = 0.0
+  @ball_before = @run.race.ball
+}
+
+pub fn show_title() {
+  reset()
+  @phase = :title
+}
+
+fn reset() {
+  @run = Run(@seed)
+  @ball_before = @run.race.ball
+  @tosses = []
+}
 
 // Runs as many whole ticks as fit, so that the frame rate has no effect on the race.
 pub fn pass_time(ms: F64) {
@@ -33,10 +82,23 @@ pub fn pass_time(ms: F64) {
 }
 
 fn tick() {
-  if @run.race.ending() is not none { @run = Run(7) }
   @ball_before = @run.race.ball
+  match @phase {
+    :title if @run.race.ending() is not none => reset()
+    :title => drive(pilot.steer(@run.race, :careful))
+    :countdown(ticks) => @phase = if ticks > 1 { :countdown(ticks - 1) } else { :racing }
+    :racing => {
+      drive(controls.steer)
+      if @run.race.ending() is not none { @phase = :ending(ending_ticks) }
+    }
+    :ending(ticks) => @phase = if ticks > 1 { :ending(ticks - 1) } else { :results }
+    :paused | :results => {}
+  }
+}
+
+fn drive(steer: Steer) {
   beads_before = @run.race.road.urn.beads.size
-  @run.step(pilot.steer(@run.race, :careful))
+  @run.step(steer)
   for bead in @run.race.road.urn.beads[beads_before..] {
     @tosses.push(Toss { color: bead.color, lane: F64(@ball_before.across) / F64(tile_size) })
   }

@@ -1,0 +1,48 @@
+// What the player is holding down to steer.
+import ./ball { Steer }
+
+type Source = keyboard(code: Text) | pointer(id: Int)
+data Hold { source: Source, steer: Steer }
+
+// The newest hold is last, and it's the one that counts.
+var holds: List<Hold> = []
+
+pub live steer = @holds.last()?.steer else :straight
+
+// Returns false if it isn't a key that steers.
+pub fn press_key(code: Str) -> Bool {
+  match code {
+    "ArrowLeft" | "KeyA" => hold(:keyboard(code), :left)
+    "ArrowRight" | "KeyD" => hold(:keyboard(code), :right)
+    else => return false
+  }
+
+  true
+}
+
+pub fn release_key(code: Str) { release(:keyboard(code)) }
+
+// A finger or the mouse steers toward the half of the screen that it's pressing.
+pub fn press_pointer(event: PointerEvent) {
+  if event.button == 0 { hold(:pointer(event.id), side_of(event)) }
+}
+
+pub fn move_pointer(event: PointerEvent) {
+  at = @holds.find_where(held => held.source == :pointer(event.id)) else return
+  @holds[at].steer = side_of(event)
+}
+
+pub fn release_pointer(event: PointerEvent) { release(:pointer(event.id)) }
+
+pub fn release_all() { @holds = [] }
+
+fn side_of(event: PointerEvent) -> Steer {
+  if event.x < event.width / 2.0 { :left } else { :right }
+}
+
+fn hold(source: Source, toward: Steer) {
+  release(source)
+  @holds.push(Hold { source, steer: toward })
+}
+
+fn release(source: Source) { @holds.retain(held => held.source != source) }

@@ -1,0 +1,18 @@
+import widgets/dialog
+import ../game
+
+pub view Pause() {
+  <dialog.Dialog
+    class="pause"
+    aria-label="Paused"
+    on.close={game.count_down()}
+    on.keydown={if event.code == "KeyP" and not event.repeat { game.count_down() }}
+  >
+    <div class="stack">
+      <h2>"Paused"</h2>
+      <button class="primary" autofocus on.click={game.count_down()}>"Resume"</button>
+      <button on.click={game.start()}>"Start over"</button>
+      <button class="ghost" on.click={game.show_title()}>"Menu"</button>
+    </div>
+  </dialog.Dialog>
+}

@@ -1,0 +1,30 @@
+// The sentences and figures that the page shows about a race.
+import ./ball { ticks_per_second }
+import ./race { Ending, Race, course_rows }
+
+pub fn seconds(ticks: Int) -> Text {
+  hundredths = ticks * 100 / ticks_per_second
+  "{hundredths / 100}.{(hundredths % 100).zero_pad(2)} s"
+}
+
+pub fn headline(race: Race, ending: Ending) -> Text {
+  match ending {
+    :finished => "Finished in {seconds(race.ticks)}"
+    :taken_over(color) => "{color.label} took over"
+    :sunset => "The sun went down"
+  }
+}
+
+pub fn summary(race: Race, ending: Ending) -> Text {
+  urn = race.road.urn
+  match ending {
+    :finished => {
+      leader = urn.leader()
+      "You kept every color in check. {leader.label} ended with {urn.percent(leader)}% of the urn."
+    }
+    :taken_over(color) => "It had {urn.count(color)} of the {urn.beads.size} beads after {distance(race)}. Swerve off it sooner."
+    :sunset => "You covered {distance(race)}. Touch more red early, and the road will get faster."
+  }
+}
+
+pub fn distance(race: Race) -> Text { "{race.ball.row()} of {course_rows} rows" }
