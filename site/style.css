@@ -19,18 +19,6 @@ h1, h2, p { margin: 0; }
 .stage { position: absolute; inset: 0; container-type: size; user-select: none; -webkit-user-select: none; }
 .wheel, .scene { position: absolute; inset: 0; width: 100%; height: 100%; touch-action: none; }
 
-.count {
-  position: absolute;
-  inset: 42% 0 auto;
-  font: 700 26cqh/1 var(--font-heading);
-  text-align: center;
-  text-shadow: 0 0 0.12em var(--night), 0 0.03em 0.3em var(--night);
-  pointer-events: none;
-  animation: arrive 0.3s ease-out;
-}
-
-@keyframes arrive { from { opacity: 0; scale: 1.12; } }
-
 .hint { color: var(--soft-ink); font-size: 0.875rem; }
 .with-touch { display: none; }
 

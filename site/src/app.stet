@@ -2,6 +2,7 @@
 import ./controls
 import ./game
 import ./picture/scene { Scene }
+import ./screens/hud
 import ./screens/pause { Pause }
 import ./screens/results { Results }
 import ./screens/title { Title }
@@ -46,7 +47,9 @@ view Page() {
       >
         <Scene/>
       </div>
-      if game.count is some(count) { <p class="count" role="status" key={count}>"{count}"</p> }
+      <hud.Odds/>
+      if game.phase != :title { <hud.Dashboard/> }
+      <hud.Tools/>
     </div>
     match game.phase {
       :title => <Title/>

@@ -6,6 +6,7 @@ with test_tabs
 
 test "the urn is painted with three beads of each color" {
   tab = open_game()
+  tab.resize(1280, 800)
   tab.click("Start the race")
   wait(100ms)
   beads = List.filled_by(12, i => {
@@ -17,6 +18,7 @@ test "the urn is painted with three beads of each color" {
 }
 
 test "a race starts after a count of three, and a driver who only falls off meets the sunset" {
+  set_time_limit(120s)
   tab = open_game(frame_rate: 4)
   tab.click("Start the race")
   for count in ["3", "2", "1"] {

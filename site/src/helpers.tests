@@ -1,9 +1,13 @@
 import test_tabs { BrowserTab, css, open_blank_tab, wait }
 import ./color { Color }
+import ./pilot
+import ./race { Race }
 
-// At ten frames a second, each frame is four of the race's ticks.
+// At ten frames a second, each frame is four of the race's ticks. The window is small because
+// painting takes most of a test's time.
 pub fn open_game(frame_rate: Int = 10) -> BrowserTab {
   tab = open_blank_tab()
+  tab.resize(480, 320)
   tab.set_frame_rate(frame_rate)
   tab.visit("/")
   wait(500ms)
@@ -22,4 +26,36 @@ pub fn start_race() -> BrowserTab {
 pub fn color_shown(tab: BrowserTab, canvas: Str, x: F64, y: F64) -> Color? {
   pixel = tab.color_at(css(canvas), x, y)
   Color.all.first_where(color => color.paint == "#{pixel.r.hex(2)}{pixel.g.hex(2)}{pixel.b.hex(2)}")
+}
+
+// Presses the keys that the computer driver would, until `is_done` or the race's end. The same
+// driving goes to `model`, which says what the page should show.
+pub fn drive_until(
+  tab: BrowserTab,
+  edit model: Race,
+  style: pilot.Style,
+  is_done: fn(Race) -> Bool,
+) {
+  while model.ending() is none and not is_done(model) {
+    steer = pilot.steer(model, style)
+    var frames = 0
+    while model.ending() is none and not is_done(model) and pilot.steer(model, style) == steer {
+      for _ in 0..4 { model.step(steer) }
+      frames += 1
+    }
+
+    if steer != :straight { tab.key_down(steer.name) }
+    wait(100ms * frames)
+    if steer != :straight { tab.key_up(steer.name) }
+  }
+}
+
+// What the gauges should say, worked out from the touched tiles and not from the urn.
+pub fn gauges_for(model: Race) -> List<Text> {
+  touched = model.road.tiles.filter(tile => tile.is_touched)
+  Color.all.map(color => {
+    beads = 3 + touched.count(tile => tile.color == color)
+    percent = (100.0 * F64(beads) / F64(12 + touched.size)).round()
+    "{color.label} {beads} beads {percent.to_fixed(0)}%"
+  })
 }

@@ -1,6 +1,7 @@
 // The sentences and figures that the page shows about a race.
 import ./ball { ticks_per_second }
-import ./race { Ending, Race, course_rows }
+import ./race { Ending, Race, course_rows, tiles_to_takeover }
+import ./urn { Urn }
 
 pub fn seconds(ticks: Int) -> Text {
   hundredths = ticks * 100 / ticks_per_second
@@ -28,3 +29,11 @@ pub fn summary(race: Race, ending: Ending) -> Text {
 }
 
 pub fn distance(race: Race) -> Text { "{race.ball.row()} of {course_rows} rows" }
+
+// A small urn tips quickly, so it's warned about at a lower share than a full one.
+pub fn warning(urn: Urn) -> Text? {
+  leader = urn.leader()
+  tiles = tiles_to_takeover(urn, leader)
+  if tiles > 4 and urn.percent(leader) < 45 { return none }
+  "Swerve! {leader.label} takes over in {tiles.with_noun("tile", "tiles")}"
+}

@@ -8,7 +8,7 @@ const setback = 7.0
 pub const rows_behind = 3
 
 // How far the sharpest bend turns the road in one row, in lanes a row.
-const turn_per_row = 0.075
+const turn_per_row = 0.062
 
 pub data Point { x: F64, y: F64 }
 

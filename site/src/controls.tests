@@ -1,0 +1,54 @@
+import test_tabs { BrowserTab, css, wait }
+import ./helpers { gauges_for, start_race }
+import ./race { Race }
+
+with test_tabs
+
+// Lets time pass, and checks that the page has been steered this way meanwhile.
+fn expect_steering(tab: BrowserTab, edit model: Race, steer: Steer, frames: Int) {
+  wait(100ms * frames)
+  for _ in 0..4 * frames { model.step(steer) }
+  expect tab.texts(css(".gauge")) == gauges_for(model)
+  expect tab.count(css(".pads .held:first-child")) == if steer == :left { 1 } else { 0 }
+  expect tab.count(css(".pads .held:last-child")) == if steer == :right { 1 } else { 0 }
+}
+
+test "of two held keys the newer steers, and the older takes over when it's let go" {
+  tab = start_race()
+  var model = Race(7)
+  tab.key_down("a")
+  expect_steering(tab, edit model, :left, 4)
+  tab.key_down("right")
+  expect_steering(tab, edit model, :right, 8)
+  tab.key_up("right")
+  expect_steering(tab, edit model, :left, 5)
+  tab.key_up("a")
+  expect_steering(tab, edit model, :straight, 10)
+}
+
+test "a finger steers toward its side, until it's lifted or interrupted" {
+  tab = start_race()
+  var model = Race(7)
+  tab.finger_down(css(".wheel"), 400.0, 200.0)
+  expect_steering(tab, edit model, :right, 4)
+  tab.finger_move(css(".wheel"), 80.0, 200.0)
+  expect_steering(tab, edit model, :left, 5)
+  tab.finger_down(css(".wheel"), 400.0, 200.0, finger: 2)
+  expect_steering(tab, edit model, :right, 4)
+  tab.finger_up(finger: 2)
+  expect_steering(tab, edit model, :left, 3)
+  tab.cancel_touch()
+  expect_steering(tab, edit model, :straight, 10)
+}
+
+test "a key that's let go during a pause doesn't go on steering" {
+  tab = start_race()
+  var model = Race(7)
+  tab.key_down("left")
+  expect_steering(tab, edit model, :left, 3)
+  tab.press("p")
+  tab.key_up("left")
+  tab.click("Resume")
+  wait(1800ms)
+  expect_steering(tab, edit model, :straight, 10)
+}

@@ -1,0 +1,95 @@
+/* The urn is painted at 18.5% of the stage's height. This radius is the one in jar.stet. */
+.odds {
+  --jar-radius: min(9.8cqh, 13.5cqw);
+  position: absolute;
+  inset: 18.5cqh 0 auto;
+  translate: 0 -50%;
+  display: grid;
+  grid-template-columns: repeat(2, minmax(0, 12rem));
+  justify-content: center;
+  gap: 1cqh calc(var(--jar-radius) * 2.7);
+  margin: 0;
+  padding: 0 0.4rem;
+  font-size: clamp(0.7rem, min(2cqh, 3.2cqw), 1rem);
+  pointer-events: none;
+}
+
+.gauge {
+  display: grid;
+  grid-template-columns: 1fr auto;
+  align-items: baseline;
+  gap: 0.2em;
+  margin: 0;
+  padding: 0.35em 0.6em 0.6em;
+  border-radius: 0.6em;
+  font-weight: 600;
+  line-height: 1.2;
+  white-space: nowrap;
+  background: #0d0b24b8;
+}
+
+.gauge small { color: var(--soft-ink); font-size: 0.82em; font-weight: 400; }
+.gauge b { color: var(--ink); font-size: 1.15em; font-variant-numeric: tabular-nums; }
+.bar { grid-column: 1 / -1; height: 0.45em; border-right: 2px solid var(--ink); background: #ffffff22; }
+.bar span { display: block; height: 100%; background: currentColor; transition: width 0.15s; }
+
+@container (width < 34rem) {
+  .gauge { align-items: center; }
+  .gauge small { display: block; }
+}
+
+.progress { position: absolute; inset: 0 0 auto; height: 5px; background: #ffffff22; }
+.progress span { display: block; height: 100%; background: var(--ink); transition: width 0.2s linear; }
+
+.clock { position: absolute; top: 0.9rem; left: 1rem; display: grid; font-variant-numeric: tabular-nums; pointer-events: none; }
+.clock b { font-size: clamp(1.5rem, 5.5cqmin, 2.75rem); line-height: 1.05; }
+.clock small { color: var(--ink); }
+.hurry b { color: #ffb27a; }
+
+.tools { position: absolute; top: 0.8rem; right: 0.8rem; display: flex; gap: 0.25rem; }
+
+.notice {
+  position: absolute;
+  top: 33cqh;
+  left: 50%;
+  translate: -50%;
+  padding: 0.25em 0.9em;
+  border-radius: 1em;
+  color: var(--night);
+  font-size: clamp(0.8rem, 2.2cqmin, 1.1rem);
+  font-weight: 700;
+  white-space: nowrap;
+  box-shadow: 0 0 0 3px var(--night);
+  pointer-events: none;
+}
+
+.count, .verdict {
+  position: absolute;
+  inset: 44% 0 auto;
+  font: 700 24cqh/1 var(--font-heading);
+  text-align: center;
+  text-shadow: 0 0 0.12em var(--night), 0 0.03em 0.3em var(--night);
+  pointer-events: none;
+  animation: arrive 0.3s ease-out;
+}
+
+.verdict { padding: 0.4em 0; font-size: 9cqmin; background: #0d0b24d9; }
+
+@keyframes arrive { from { opacity: 0; } }
+
+.pads span {
+  position: absolute;
+  bottom: 0.75rem;
+  display: grid;
+  place-items: center;
+  width: 4rem;
+  height: 4rem;
+  border-radius: 50%;
+  font-size: 2rem;
+  background: #0d0b24b8;
+  pointer-events: none;
+}
+
+.pads span:first-child { left: 0.75rem; }
+.pads span:last-child { right: 0.75rem; }
+.pads .held { color: var(--night); background: var(--ink); }

@@ -1,0 +1,65 @@
+// The figures that are laid over the scene.
+import icons { Icon }
+import ../ball { ticks_per_second }
+import ../color { Color }
+import ../controls
+import ../game
+import ../race { course_rows, ticks_allowed }
+import ../wording
+
+const hurry_seconds = 10
+
+// The urn's counts and odds, on either side of it. A bar is full at half, where its color takes
+// over.
+pub view Odds() {
+  <ul class="odds" aria-label="The urn">
+    for color in Color.all { <Gauge color={color}/> }
+  </ul>
+}
+
+view Gauge(color: Color) {
+  live beads = game.run.race.road.urn.count(color)
+  live percent = game.run.race.road.urn.percent(color)
+
+  <li class="gauge" style.color={color.paint}>
+    <span>{color.label} " " <small>{@beads.with_noun("bead", "beads")}</small></span>
+    " " <b>"{@percent}%"</b>
+    <span class="bar"><span style.width="{min(2 * @percent, 100)}%"></span></span>
+  </li>
+}
+
+pub view Dashboard() {
+  live seconds_left = (ticks_allowed - game.run.race.ticks).ceil_div(ticks_per_second)
+  live row = game.run.race.ball.row()
+  live warning = wording.warning(game.run.race.road.urn)
+  live leader = game.run.race.road.urn.leader()
+
+  <div class="progress"><span style.width="{F64(@row) * 100.0 / F64(course_rows)}%"></span></div>
+  <div class="clock" class.hurry={@seconds_left <= hurry_seconds}>
+    <b role="timer" aria-label="Time to sunset">"{@seconds_left} s"</b>
+    <small>{wording.distance(game.run.race)}</small>
+  </div>
+  if game.is_under_way {
+    if @warning is some(warning) {
+      <p class="notice" style.background-color={@leader.paint}>{warning}</p>
+    }
+    <div class="pads with-touch" aria-hidden="true">
+      <span class.held={controls.steer == :left}><Icon name={icons.chevron_left}/></span>
+      <span class.held={controls.steer == :right}><Icon name={icons.chevron_right}/></span>
+    </div>
+  }
+  if game.count is some(count) { <p class="count" role="status" key={count}>"{count}"</p> }
+  if game.phase is :ending(_) and game.run.race.ending() is some(ending) {
+    <p class="verdict" role="status">{wording.headline(game.run.race, ending)}</p>
+  }
+}
+
+pub view Tools() {
+  <div class="tools">
+    if game.is_under_way {
+      <button class="ghost icon" aria-label="Pause" on.click={game.pause()}>
+        <Icon name={icons.pause}/>
+      </button>
+    }
+  </div>
+}

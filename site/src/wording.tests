@@ -1,0 +1,16 @@
+import ./urn { Bead }
+
+fn urn_with(red: Int, green: Int) -> Urn {
+  var urn = Urn()
+  for _ in 3..red { urn.add(Bead { color: :red }) }
+  for _ in 3..green { urn.add(Bead { color: :green }) }
+  urn
+}
+
+expect warning(urn_with(5, 3)) is none
+expect warning(urn_with(6, 3)) == "Swerve! Red takes over in 4 tiles"
+expect warning(urn_with(3, 9)) == "Swerve! Green takes over in 1 tile"
+expect warning(urn_with(88, 86)) == "Swerve! Red takes over in 5 tiles"
+expect warning(urn_with(45, 49)) == "Swerve! Green takes over in 3 tiles"
+
+expect [seconds(0), seconds(2002), seconds(2399)] == ["0.00 s", "50.05 s", "59.97 s"]
