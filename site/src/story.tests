@@ -1,0 +1,52 @@
+import ./pilot
+import ./race { Race }
+import ./road { Seed }
+
+fn driven_road(seed: Seed) -> Road {
+  var race = Race(seed)
+  while race.ending() is none { race.step(pilot.steer(race, :careful)) }
+  race.road
+}
+
+// Follows a tile's ancestors back one at a time.
+fn has_ancestor_in(road: Road, tile: Int, from: Int, to: Int) -> Bool {
+  parent = road.urn.beads[road.tiles[tile].bead].tile else return false
+  from * 5 <= parent < to * 5 or has_ancestor_in(road, parent, from, to)
+}
+
+test "a stretch's legacy is the tiles that have an ancestor in it" {
+  road = driven_road(each(1, 7))
+  for stretch in stretches(road) {
+    tiles = List
+      .filled_by(1200, i => has_ancestor_in(road, i, stretch.from, stretch.to))
+      .count(has => has)
+    expect legacy(road, stretch) == Legacy {
+      beads: road.tiles[stretch.from * 5..stretch.to * 5].count(tile => tile.is_touched),
+      tiles,
+      percent: (tiles + 6) / 12,
+    }
+  }
+}
+
+test "early choices count for far more than late ones" {
+  road = driven_road(each(1..=5))
+  expect legacy(road, Stretch { from: 0, to: 20 }).percent >= 30
+  expect legacy(road, Stretch { from: 160, to: 180 }).percent <= 5
+}
+
+test "the history follows the urn row by row, and the last stretch stops with the ball" {
+  var road = Road(7)
+  road.extend_to(40)
+  first = road.tiles[2].color
+  road.touch(2)
+  other = road.tiles[105..110].find_where(tile => tile.color != first) else panic("all one color")
+  road.touch(105 + other)
+  expect stretches(road) == [Stretch { from: 0, to: 20 }, Stretch { from: 20, to: 22 }]
+
+  shares = history(road, first, Stretch { from: 0, to: 20 })
+  expect shares.size == 23 and shares[0] == Share { whole: 0.25, traced: 0.0 }
+  expect shares[1..22].all(share => share == Share { whole: 4.0 / 13.0, traced: 1.0 / 13.0 })
+  expect shares[22] == Share { whole: 4.0 / 14.0, traced: 1.0 / 14.0 }
+}
+
+expect stretches(Road(7)) == [Stretch { from: 0, to: 1 }]
