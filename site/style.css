@@ -65,7 +65,8 @@ main { --title-width: min(28rem, 52vw); }
   .title { inset: 38% 0 0; width: auto; gap: 0.8rem; padding-block: 1rem; font-size: 0.92rem; }
 }
 
-.results { position: absolute; inset: 0; display: grid; align-content: safe center; overflow-y: auto; background: #0d0b24eb; }
+.results { position: absolute; inset: 0; display: grid; align-content: safe center; overflow-y: auto; background: linear-gradient(#1b1646, var(--night)); }
 .sheet { display: grid; grid-template-columns: minmax(0, 1fr); gap: 1.1rem; width: 100%; max-width: 72rem; margin: 0 auto; padding: 1.5rem clamp(1rem, 4vw, 3rem); }
 .sheet header { display: flex; flex-wrap: wrap; align-items: center; justify-content: space-between; gap: 1rem; }
+.sheet hgroup p { color: var(--soft-ink); font-size: 1rem; }
 .sheet h1 { font-size: clamp(1.8rem, 6vmin, 2.8rem); }

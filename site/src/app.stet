@@ -36,7 +36,7 @@ view Page() {
     on.keydown={press_key(event)}
     on.keyup={controls.release_key(event.code)}
   >
-    <div class="stage">
+    <div class="stage" hidden={game.phase == :results}>
       <div
         class="wheel"
         on.pointerdown={controls.press_pointer(event)}

@@ -24,8 +24,12 @@ pub type Road { pub readonly seed: Seed, pub readonly urn: Urn, pub readonly til
     tile.bead < @urn.beads.size and @urn.beads[tile.bead].color == tile.color
   }
   // That bead was already in the urn, so it's a starting bead or it came from an earlier tile.
-  claim every i, tile in @tiles { if @urn.beads[tile.bead].tile is some(parent) { parent < i } }
-  claim every bead in @urn.beads { if bead.tile is some(parent) { parent < @tiles.size } }
+  claim every i, tile in @tiles {
+    if @urn.beads[tile.bead].tile is some(parent) { parent < i }
+  }
+  claim every bead in @urn.beads {
+    if bead.tile is some(parent) { parent < @tiles.size }
+  }
   claim every method { keeps_tiles(old self, self) }
 
 // No tile that has been laid is removed or recolored, and none that was touched can be touched

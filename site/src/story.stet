@@ -40,13 +40,13 @@ pub fn descendants(road: Road, stretch: Stretch) -> List<Bool> {
   found
 }
 
-// How many beads were dropped in a stretch, and how much of the road descends from them.
-pub data Legacy { beads: Int, tiles: Int, percent: Int }
+// The beads that were dropped in a stretch, and how much of the road descends from them.
+pub data Legacy { beads: List<Color>, tiles: Int, percent: Int }
 
 pub fn legacy(road: Road, stretch: Stretch) -> Legacy {
   tiles = descendants(road, stretch).count(descends => descends)
   Legacy {
-    beads: road.urn.beads.count(bead => stretch.dropped(bead)),
+    beads: road.urn.beads.filter(bead => stretch.dropped(bead)).map(bead => bead.color),
     tiles,
     percent: percent_of(tiles, road.tiles.size),
   }

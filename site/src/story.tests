@@ -20,11 +20,11 @@ test "a stretch's legacy is the tiles that have an ancestor in it" {
     tiles = List
       .filled_by(1200, i => has_ancestor_in(road, i, stretch.from, stretch.to))
       .count(has => has)
-    expect legacy(road, stretch) == Legacy {
-      beads: road.tiles[stretch.from * 5..stretch.to * 5].count(tile => tile.is_touched),
-      tiles,
-      percent: (tiles + 6) / 12,
-    }
+    touched = road.tiles[stretch.from * 5..stretch.to * 5].filter(tile => tile.is_touched)
+    found = legacy(road, stretch)
+    expect found.tiles == tiles and found.percent == (tiles + 6) / 12
+    expect found.beads.sorted_by(color => Int(color))
+      == touched.map(tile => tile.color).sorted_by(color => Int(color))
   }
 }
 

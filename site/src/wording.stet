@@ -1,6 +1,8 @@
 // The sentences and figures that the page shows about a race.
 import ./ball { ticks_per_second }
+import ./color { Color }
 import ./race { Ending, Race, course_rows, tiles_to_takeover }
+import ./story { Legacy, Stretch }
 import ./urn { Urn }
 
 pub fn seconds(ticks: Int) -> Text {
@@ -36,4 +38,30 @@ pub fn warning(urn: Urn) -> Text? {
   tiles = tiles_to_takeover(urn, leader)
   if tiles > 4 and urn.percent(leader) < 45 { return none }
   "Swerve! {leader.label} takes over in {tiles.with_noun("tile", "tiles")}"
+}
+
+pub fn rows(stretch: Stretch) -> Text {
+  if stretch.to == stretch.from + 1 {
+    "row {stretch.to}"
+  } else {
+    "rows {stretch.from + 1}–{stretch.to}"
+  }
+}
+
+pub fn choices(stretch: Stretch, legacy: Legacy) -> Text {
+  var parts = List<Text>()
+  for color in Color.all {
+    count = legacy.beads.count(bead => bead == color)
+    if count > 0 { parts.push("{count} {color.name}") }
+  }
+
+  last = parts.pop() else "nothing"
+  listed = if parts.is_empty() { last } else { "{parts.join(", ")} and {last}" }
+  "In {rows(stretch)} you touched {listed}."
+}
+
+pub fn consequence(legacy: Legacy) -> Text {
+  if legacy.tiles == 0 { return "No tile of the road came from that." }
+  share = if legacy.percent == 0 { "under 1" } else { "{legacy.percent}" }
+  "That snowballed into {legacy.tiles.with_noun("tile", "tiles")}, or {share}% of the road."
 }

@@ -14,3 +14,14 @@ expect warning(urn_with(88, 86)) == "Swerve! Red takes over in 5 tiles"
 expect warning(urn_with(45, 49)) == "Swerve! Green takes over in 3 tiles"
 
 expect [seconds(0), seconds(2002), seconds(2399)] == ["0.00 s", "50.05 s", "59.97 s"]
+
+test "a stretch is told in plain words, however little happened in it" {
+  busy = Legacy { beads: [:blue, :red, :green, :red], tiles: 300, percent: 25 }
+  expect choices(Stretch { from: 0, to: 20 }, busy)
+    == "In rows 1–20 you touched 2 red, 1 green and 1 blue."
+  expect consequence(busy) == "That snowballed into 300 tiles, or 25% of the road."
+
+  last = Legacy { beads: [:red], tiles: 0, percent: 0 }
+  expect choices(Stretch { from: 40, to: 41 }, last) == "In row 41 you touched 1 red."
+  expect consequence(last) == "No tile of the road came from that."
+}

@@ -19,6 +19,7 @@ fn animate(canvas: HTMLCanvasElement) {
     now = await Window.next_frame()
     game.pass_time(now - last_frame)
     last_frame = now
+    if game.phase == :results { continue }
     (width, height) = fit(canvas, pen)
     draw(pen, width, height)
   }

@@ -2,6 +2,7 @@
 import ../game
 import ../race { Ending }
 import ../wording
+import ./chart { Chart }
 
 pub view Results(ending: Ending) {
   <section class="results">
@@ -16,6 +17,7 @@ pub view Results(ending: Ending) {
           <button class="ghost" on.click={game.show_title()}>"Menu"</button>
         </div>
       </header>
+      <Chart/>
     </div>
   </section>
 }

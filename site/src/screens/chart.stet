@@ -1,0 +1,88 @@
+// The closing ribbon chart, in which the player can follow any stretch of their driving.
+import browser
+import ../color { Color }
+import ../game
+import ../picture/brushes { fit }
+import ../picture/ribbons
+import ../story
+import ../wording
+
+type Picture = odds | map
+
+pub view Chart() {
+  var chosen = 0
+  live road = game.run.race.road
+  live stretches = story.stretches(@road)
+  live legacies = @stretches.map(stretch => story.legacy(@road, stretch))
+
+  fn choose_under(event: PointerEvent) {
+    row = event.x / event.width * F64(@road.rows())
+    @chosen = (row / F64(story.rows_per_stretch)).floor().to_int_clamped(0, @stretches.size - 1)
+  }
+
+  // Paints again whenever the canvas's size or the chosen stretch changes.
+  fn keep_painted(canvas: HTMLCanvasElement, picture: Picture) {
+    pen = canvas.get_context("2d") else return
+    var painted: (F64, F64, Int, Int)? = none
+    loop {
+      (width, height) = fit(canvas, pen)
+      wanted = (width, height, Int(canvas.width), @chosen)
+      if painted != wanted {
+        match picture {
+          :odds => ribbons.draw_odds(pen, width, height, @road, @stretches[@chosen])
+          :map => ribbons.draw_road(pen, width, height, @road, @stretches[@chosen])
+        }
+      }
+
+      painted = wanted
+      _ = await Window.next_frame()
+    }
+  }
+
+  <p class="story" role="status">
+    <span>{wording.choices(@stretches[@chosen], @legacies[@chosen])}</span>
+    <b>{wording.consequence(@legacies[@chosen])}</b>
+  </p>
+  <div class="chart">
+    <h2>"The urn's odds, from the start line on. Bright parts descend from the boxed rows."</h2>
+    <canvas
+      class="ribbons"
+      role="img"
+      aria-label="A ribbon for each color, as thick as its share of the urn"
+      on.pointerdown={choose_under(event)}
+      on.pointermove={choose_under(event)}
+      on.mount={await keep_painted(element, :odds)}
+    ></canvas>
+    <ul class="shares" aria-label="The urn at the end">
+      for color in Color.all {
+        <li style.flex-grow={@road.urn.count(color)} style.color={color.paint}>
+          <span>"{color.label} "</span><b>"{@road.urn.percent(color)}%"</b>
+        </li>
+      }
+    </ul>
+    <h2>"The road that it built, and your line along it"</h2>
+    <canvas
+      class="map"
+      role="img"
+      aria-label="The road from above"
+      on.pointerdown={choose_under(event)}
+      on.pointermove={choose_under(event)}
+      on.mount={await keep_painted(element, :map)}
+    ></canvas>
+    <h2>"How much of the road each stretch led to. Choose one to follow it."</h2>
+    <div class="stretches">
+      for i, stretch in @stretches key i {
+        <button
+          class="plain"
+          aria-pressed={i == @chosen}
+          aria-label="Follow {wording.rows(stretch)}"
+          style.width="{F64(stretch.to - stretch.from) * 100.0 / F64(@road.rows())}%"
+          on.click={@chosen = i}
+        >
+          "{@legacies[i].percent}%"
+          <span style.height="{F64(@legacies[i].percent) * 0.07}rem"></span>
+        </button>
+      }
+    </div>
+  </div>
+}

@@ -1,0 +1,94 @@
+import test_tabs { BrowserTab, css, wait }
+import ../color { Color }
+import ../helpers { color_shown, drive_until, start_race }
+import ../race { Race }
+import ../story { Stretch }
+
+with test_tabs
+
+// The color of a canvas here, and whether it's bright and not dimmed.
+fn tint_at(tab: BrowserTab, canvas: Str, x: F64, y: F64) -> (Color, Bool) {
+  pixel = tab.color_at(css(canvas), x, y)
+  nearest = Color.all.min_by(color => {
+    channels = List.filled_by(
+      3,
+      i => color.paint[1 + 2 * i..3 + 2 * i].parse_digits(16) else panic("not hex"),
+    )
+    (channels[0] - pixel.r).abs() + (channels[1] - pixel.g).abs() + (channels[2] - pixel.b).abs()
+  })
+
+  expect pixel.a > 0
+  (nearest else panic("no colors"), pixel.a == 255)
+}
+
+fn expect_map(tab: BrowserTab, model: Race, stretch: Stretch) {
+  box = tab.bounding_box(css(".map"))
+  descendants = story.descendants(model.road, stretch)
+  for number in 7..model.road.tiles.size by 17 {
+    if model.road.tiles[number].is_touched
+        or number / 5 % 20 is 0 | 19
+        or number / 5 == model.ball.row() {
+      continue
+    }
+
+    x = (F64(number / 5) + 0.4) * box.width / F64(model.road.rows())
+    y = (F64(number % 5) + 0.4) * box.height / 5.0
+    expect tint_at(tab, ".map", x, y) == (model.road.tiles[number].color, descendants[number])
+  }
+}
+
+// Each ribbon's ends should be as thick as its beads at the start and at the end say.
+fn expect_ribbons(tab: BrowserTab, model: Race) {
+  box = tab.bounding_box(css(".ribbons"))
+  scale = box.height - 36.0
+  var top = 0.0
+  for i, color in Color.all {
+    expect tint_at(tab, ".ribbons", 2.0, F64(i) * (scale / 4.0 + 12.0) + 12.0) == (color, false)
+
+    thickness = scale * F64(model.road.urn.count(color)) / F64(model.road.urn.beads.size)
+    expect tint_at(tab, ".ribbons", box.width - 3.0, top + 2.0) == (color, false)
+    expect color_shown(tab, ".ribbons", box.width - 3.0, top + thickness / 2.0) == color
+    expect tint_at(tab, ".ribbons", box.width - 3.0, top + thickness - 2.0) == (color, false)
+    top += thickness + 12.0
+    if i < 3 {
+      expect tab.color_at(css(".ribbons"), box.width - 3.0, top - 6.0).a == 0
+    }
+  }
+}
+
+test "the chart shows the race that was driven, and follows the stretch that's chosen" {
+  set_time_limit(180s)
+  tab = start_race()
+  var model = Race(7)
+  drive_until(tab, edit model, :greedy, _ => false)
+  wait(2s)
+  tab.resize(1280, 800)
+  wait(200ms)
+
+  expect tab.texts(css(".results h1")) == ["Red took over"]
+  expect Color.all.map(color => model.road.urn.count(color)) == [29, 8, 11, 9]
+  expect tab.is_visible("It had 29 of the 57 beads after 42 of 240 rows. Swerve off it sooner.")
+  expect tab.texts(css(".shares li")) == ["Red 51%", "Yellow 14%", "Green 19%", "Blue 16%"]
+  expect tab.texts(css(".stretches button")) == ["41%", "12%", "0%"]
+  expect tab.texts(css(".story > *")) == [
+    "In rows 1–20 you touched 11 red, 3 yellow, 5 green and 1 blue.",
+    "That snowballed into 113 tiles, or 41% of the road.",
+  ]
+  expect_ribbons(tab, model)
+  expect_map(tab, model, Stretch { from: 0, to: 20 })
+
+  tab.point_at(css(".ribbons"), 500.0, 100.0)
+  wait(200ms)
+  expect tab.has_text(css(".story"), "In rows 21–40")
+  expect_map(tab, model, Stretch { from: 20, to: 40 })
+
+  tab.resize(360, 700)
+  expect not tab.overflows_horizontally(css(".results"))
+
+  // The next race has no third stretch yet, which mustn't trouble the chart as it goes.
+  tab.click("Follow rows 41–43")
+  expect tab.has_text(css(".story"), "That snowballed into 1 tile, or under 1% of the road.")
+  tab.press("r")
+  wait(200ms)
+  expect tab.texts(css(".count")) == ["3"]
+}
