@@ -48,7 +48,11 @@ main { --title-width: min(28rem, 52vw); }
 
 .title h1 { font-size: clamp(1.6rem, 6.5vmin, 3.3rem); line-height: 1.04; }
 .title .lead { font-size: 1.12em; }
-.title .start { min-height: 3.25rem; font-size: 1.125rem; }
+
+.start { display: grid; grid-template-columns: auto 1fr auto; align-items: center; gap: 0.75rem 0.6rem; }
+.start .primary { grid-column: 1 / -1; min-height: 3.25rem; font-size: 1.125rem; }
+.start .hint { grid-column: 1 / -1; }
+.start .danger { color: #ff9aa6; }
 
 .spectrum {
   color: transparent;
@@ -69,4 +73,5 @@ main { --title-width: min(28rem, 52vw); }
 .sheet { display: grid; grid-template-columns: minmax(0, 1fr); gap: 1.1rem; width: 100%; max-width: 72rem; margin: 0 auto; padding: 1.5rem clamp(1rem, 4vw, 3rem); }
 .sheet header { display: flex; flex-wrap: wrap; align-items: center; justify-content: space-between; gap: 1rem; }
 .sheet hgroup p { color: var(--soft-ink); font-size: 1rem; }
+.sheet footer .hint { margin-right: auto; }
 .sheet h1 { font-size: clamp(1.8rem, 6vmin, 2.8rem); }

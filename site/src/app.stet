@@ -1,4 +1,6 @@
 // The page: the scene, whichever screen is over it, and the keys and touches that reach them.
+import site
+import widgets/toasts
 import ./controls
 import ./game
 import ./picture/scene { Scene }
@@ -6,6 +8,8 @@ import ./screens/hud
 import ./screens/pause { Pause }
 import ./screens/results { Results }
 import ./screens/title { Title }
+
+const config = site.Config { base: "./" }
 
 // A key that's let go in another window is never reported, so leaving lets go of them all.
 task pause_on_leaving {
@@ -57,5 +61,6 @@ view Page() {
       :results => if game.run.race.ending() is some(ending) { <Results ending={ending}/> }
       else => {}
     }
+    <toasts.ToastList/>
   </main>
 }

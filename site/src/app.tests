@@ -29,6 +29,8 @@ test "a race starts after a count of three, and a driver who only falls off meet
   tab.key_down("left")
   wait(62s)
   expect tab.is_visible("The sun went down")
+  tab.click("Copy a link to it")
+  expect (tab.copied() else "").ends_with("/?road=7")
   tab.click("Race again")
   expect tab.texts(css(".count")) == ["3"] and not tab.is_visible("The sun went down")
 }

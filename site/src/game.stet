@@ -1,10 +1,12 @@
 // The race that's on the screen, and the stages before and after it.
+import router
 import ./ball { Ball, Steer, ticks_per_second, tile_size }
 import ./controls
 import ./picture/jar { Toss }
 import ./pilot
 import ./road { Seed }
 import ./run { Run }
+import ./seeds
 
 const tick_ms = 1000.0 / F64(ticks_per_second)
 
@@ -25,7 +27,7 @@ pub type Phase =
   | results
 
 pub var phase = Phase.title
-pub var seed: Seed = 7
+pub var seed: Seed = seeds.parse(router.query("road") else "") else seeds.of_the_day(Clock.now())
 pub var run = Run(@seed)
 pub var tosses: List<Toss> = []
 
@@ -40,6 +42,18 @@ pub live count: Int? = if @phase is :countdown(ticks) {
   ticks.ceil_div(ticks_per_count)
 } else {
   none
+}
+
+// The address names the road, so that a reload or a bookmark comes back to it.
+pub fn choose_road(number: Seed) {
+  @seed = number
+  router.replace("?road={number}")
+  reset()
+}
+
+pub fn start_new_road() {
+  choose_road(seeds.another(@seed))
+  start()
 }
 
 pub fn start() {

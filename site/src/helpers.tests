@@ -9,7 +9,7 @@ pub fn open_game(frame_rate: Int = 10) -> BrowserTab {
   tab = open_blank_tab()
   tab.resize(480, 320)
   tab.set_frame_rate(frame_rate)
-  tab.visit("/")
+  tab.visit("/?road=7")
   wait(500ms)
   tab
 }

@@ -6,7 +6,7 @@ import ./urn { Bead, Urn, starting_beads, starting_beads_per_color }
 
 pub const lanes = 5
 
-pub type Seed = Int where 1 <= it <= 99_999_999, "Use a whole number from 1 to 99999999."
+pub type Seed = Int where 1 <= it <= 99_999_999
 
 // `bead` is the position in the urn of the bead that was drawn for this tile.
 pub data Tile { color: Color, bead: Size, is_touched: Bool = false }

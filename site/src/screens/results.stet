@@ -1,8 +1,20 @@
 // The closing screen.
+import browser
+import icons { Icon }
+import widgets/toasts
 import ../game
 import ../race { Ending }
 import ../wording
 import ./chart { Chart }
+
+fn copy_link() {
+  link = "{window.location.origin}{window.location.pathname}?road={game.seed}"
+  if await Clipboard.write(link) {
+    toasts.show("Copied. It starts from the same tiles and bends.", kind: :success)
+  } else {
+    toasts.show("This browser wouldn't copy it. The link is {link}", kind: :error, duration: 20s)
+  }
+}
 
 pub view Results(ending: Ending) {
   <section class="results">
@@ -14,10 +26,17 @@ pub view Results(ending: Ending) {
         </hgroup>
         <div class="row">
           <button class="primary" autofocus on.click={game.start()}>"Race again"</button>
+          <button on.click={game.start_new_road()}>"New road"</button>
           <button class="ghost" on.click={game.show_title()}>"Menu"</button>
         </div>
       </header>
       <Chart/>
+      <footer class="row">
+        <p class="hint">"Road {game.seed}"</p>
+        <button class="ghost" on.click={await copy_link()}>
+          <Icon name={icons.link}/>"Copy a link to it"
+        </button>
+      </footer>
     </div>
   </section>
 }

@@ -1,7 +1,9 @@
 // The first screen, which explains the game beside a race that the computer drives.
+import icons { Icon }
 import ../color { Color }
 import ../game
 import ../race { seconds_allowed }
+import ../seeds
 
 pub view Title() {
   <section class="title">
@@ -23,7 +25,7 @@ pub view Title() {
       " before sunset. You'll need red, but if any color fills "
       <b>"more than half the urn"</b> ", it takes over and you lose."
     </p>
-    <button class="primary start" autofocus on.click={game.start()}>"Start the race"</button>
+    <StartForm/>
     <p class="hint with-keys">
       "Steer with "
       <kbd>"←"</kbd> " "
@@ -38,4 +40,38 @@ pub view Title() {
     </p>
     <p class="hint with-touch">"Hold the left or right side of the screen to steer."</p>
   </section>
+}
+
+view StartForm() {
+  var typed = "{game.seed}"
+  live is_valid = seeds.parse(@typed) is not none
+
+  fn type_road(text: Str) {
+    @typed = text
+    if seeds.parse(text) is some(seed) { game.choose_road(seed) }
+  }
+
+  <form class="start" on.submit={if @is_valid { game.start() }}>
+    <label for="road">"Road"</label>
+    <input
+      id="road"
+      inputmode="numeric"
+      autocomplete="off"
+      aria-invalid={not @is_valid}
+      value={@typed}
+      on.input={type_road(value)}
+    />
+    <button
+      type="button"
+      class="icon"
+      aria-label="Pick a road at random"
+      on.click={type_road("{seeds.another(game.seed)}")}
+    >
+      <Icon name={icons.dices}/>
+    </button>
+    <button class="primary" autofocus disabled={not @is_valid}>"Start the race"</button>
+    if not @is_valid {
+      <p class="hint danger" role="alert">"A road is a whole number from 1 to 99999999."</p>
+    }
+  </form>
 }
