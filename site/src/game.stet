@@ -2,6 +2,7 @@
 import router
 import ./ball { Ball, Steer, ticks_per_second, tile_size }
 import ./controls
+import ./ghost
 import ./picture/jar { Toss }
 import ./pilot
 import ./road { Seed }
@@ -58,6 +59,7 @@ pub fn start_new_road() {
 
 pub fn start() {
   reset()
+  ghost.summon(@seed)
   count_down()
 }
 
@@ -68,11 +70,12 @@ pub fn pause() {
 pub fn count_down() {
   @phase = :countdown(3 * ticks_per_count)
   @spare_ms = 0.0
-  @ball_before = @run.race.ball
+  stand_still()
 }
 
 pub fn show_title() {
   reset()
+  ghost.dismiss()
   @phase = :title
 }
 
@@ -95,19 +98,29 @@ pub fn pass_time(ms: F64) {
   }
 }
 
-fn tick() {
+fn stand_still() {
   @ball_before = @run.race.ball
+  ghost.stand_still()
+}
+
+fn tick() {
+  stand_still()
   match @phase {
     :title if @run.race.ending() is not none => reset()
     :title => drive(pilot.steer(@run.race, :careful))
     :countdown(ticks) => @phase = if ticks > 1 { :countdown(ticks - 1) } else { :racing }
-    :racing => {
-      drive(controls.steer)
-      if @run.race.ending() is not none { @phase = :ending(ending_ticks) }
-    }
+    :racing => race_on()
     :ending(ticks) => @phase = if ticks > 1 { :ending(ticks - 1) } else { :results }
     :paused | :results => {}
   }
+}
+
+fn race_on() {
+  drive(controls.steer)
+  ghost.drive()
+  if @run.race.ending() is none { return }
+  ghost.note(@run)
+  @phase = :ending(ending_ticks)
 }
 
 fn drive(steer: Steer) {

@@ -1,5 +1,5 @@
 // A race, together with the driving that led to it. A seed and some driving are all that's needed
-// to get the same race again, which is how replays and ghosts work.
+// to get the same race again, which is how best times and their ghosts work.
 import ./ball { Steer }
 import ./race { Race }
 import ./road { Seed }

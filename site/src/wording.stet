@@ -30,6 +30,23 @@ pub fn summary(race: Race, ending: Ending) -> Text {
   }
 }
 
+// `best_ticks` is the best time on this road from before the race.
+pub fn standing(race: Race, best_ticks: Int?) -> Text {
+  has_finished = race.ending() == :finished
+  best = best_ticks
+    else return if has_finished {
+      "Your first finish here. Next time, you race its ghost."
+    } else {
+      "You haven't finished it yet."
+    }
+
+  if has_finished and race.ticks < best {
+    "A new best, by {seconds(best - race.ticks)}!"
+  } else {
+    "Your best is {seconds(best)}."
+  }
+}
+
 pub fn distance(race: Race) -> Text { "{race.ball.row()} of {course_rows} rows" }
 
 // A small urn tips quickly, so it's warned about at a lower share than a full one.

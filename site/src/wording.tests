@@ -1,3 +1,4 @@
+import ./pilot
 import ./urn { Bead }
 
 fn urn_with(red: Int, green: Int) -> Urn {
@@ -24,4 +25,13 @@ test "a stretch is told in plain words, however little happened in it" {
   last = Legacy { beads: [:red], tiles: 0, percent: 0 }
   expect choices(Stretch { from: 40, to: 41 }, last) == "In row 41 you touched 1 red."
   expect consequence(last) == "No tile of the road came from that."
+}
+
+test "a result is set against the best time from before it" {
+  var race = Race(7)
+  while race.ending() is none { race.step(pilot.steer(race, :careful)) }
+  expect standing(race, race.ticks + 50) == "A new best, by 1.25 s!"
+  expect standing(race, race.ticks) == "Your best is {seconds(race.ticks)}."
+  expect standing(Race(7), 2000) == "Your best is 50.00 s."
+  expect standing(Race(7), none) == "You haven't finished it yet."
 }

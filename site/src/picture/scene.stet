@@ -1,6 +1,8 @@
 // Paints the whole scene, from the back to the front.
 import browser
 import ../game
+import ../ghost
+import ../race { sight_rows }
 import ./camera { Camera, place_between }
 import ./jar
 import ./marble
@@ -34,6 +36,16 @@ fn draw(pen: Pen, width: F64, height: F64) {
   is_below_road = race.ball.motion is :falling(_)
   if is_below_road { marble.draw(pen, camera, race.ball, place) }
   track.draw(pen, camera, race)
+  draw_ghost(pen, camera)
   jar.draw(pen, camera, race, game.tosses)
   if not is_below_road { marble.draw(pen, camera, race.ball, place) }
+}
+
+fn draw_ghost(pen: Pen, camera: Camera) {
+  ball = ghost.so_far?.race.ball else return
+  place = place_between(ghost.ball_before, ball, game.tick_progress)
+  if not (-2.0 < place.row - camera.row < F64(sight_rows)) { return }
+  pen.global_alpha = 0.5
+  marble.draw(pen, camera, ball, place)
+  pen.global_alpha = 1
 }

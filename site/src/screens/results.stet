@@ -3,6 +3,7 @@ import browser
 import icons { Icon }
 import widgets/toasts
 import ../game
+import ../ghost
 import ../race { Ending }
 import ../wording
 import ./chart { Chart }
@@ -32,7 +33,9 @@ pub view Results(ending: Ending) {
       </header>
       <Chart/>
       <footer class="row">
-        <p class="hint">"Road {game.seed}"</p>
+        <p class="hint">
+          "Road {game.seed}. {wording.standing(game.run.race, ghost.rival?.race.ticks)}"
+        </p>
         <button class="ghost" on.click={await copy_link()}>
           <Icon name={icons.link}/>"Copy a link to it"
         </button>

@@ -2,8 +2,10 @@
 import icons { Icon }
 import ../color { Color }
 import ../game
+import ../ghost
 import ../race { seconds_allowed }
 import ../seeds
+import ../wording
 
 pub view Title() {
   <section class="title">
@@ -45,6 +47,7 @@ pub view Title() {
 view StartForm() {
   var typed = "{game.seed}"
   live is_valid = seeds.parse(@typed) is not none
+  live best_ticks = ghost.best_ticks(game.seed)
 
   fn type_road(text: Str) {
     @typed = text
@@ -72,6 +75,8 @@ view StartForm() {
     <button class="primary" autofocus disabled={not @is_valid}>"Start the race"</button>
     if not @is_valid {
       <p class="hint danger" role="alert">"A road is a whole number from 1 to 99999999."</p>
+    } else if @best_ticks is some(best) {
+      <p class="hint">"Your best here is {wording.seconds(best)}. Its ghost will race you."</p>
     }
   </form>
 }

@@ -1,0 +1,46 @@
+// The player's best runs, and the ghost that drives one of them again beside the player. It has an
+// urn and a road of its own, so it leaves the player's alone.
+import storage
+import ./ball { Ball }
+import ./records { Records }
+import ./road { Seed }
+import ./run { Run }
+
+live saved = storage.slot("best-runs", Records {})
+
+// The run to beat, as it was when this race began.
+pub var rival: Run? = none
+
+// That run as far as the ghost has got, and its ball a tick ago.
+pub var so_far: Run? = none
+pub var ball_before = Ball {}
+
+pub fn best_ticks(seed: Seed) -> Int? { Int((try @saved.value.best(seed)).race.ticks) }
+
+pub fn note(attempt: Run) {
+  if attempt.race.ending() == :finished { @saved.change(it => it.note(attempt)) }
+}
+
+pub fn summon(seed: Seed) {
+  @rival = @saved.value.best(seed)
+  rewind()
+}
+
+pub fn dismiss() {
+  @rival = none
+  rewind()
+}
+
+pub fn rewind() {
+  @so_far = @rival.map(best => Run(best.seed))
+  stand_still()
+}
+
+pub fn stand_still() { @ball_before = @so_far?.race.ball else Ball {} }
+
+pub fn drive() {
+  best = @rival else return
+  if edit @so_far is some(ghost) and best.driving.get(ghost.driving.size) is some(steer) {
+    ghost.step(steer)
+  }
+}

@@ -1,0 +1,62 @@
+import json
+import test_tabs { css, wait }
+import ./helpers { gauges_for, open_game }
+import ./picture/camera { Camera }
+import ./pilot
+import ./wording
+
+with test_tabs
+
+// One of the rare roads that can be finished with no steering, which makes for a quick test.
+fn effortless_run() -> Run {
+  for seed in 1..=500 {
+    attempt = run.replayed(seed, List.filled(2400, :straight))
+    if attempt.race.ending() == :finished { return attempt }
+  }
+
+  panic("every road needs steering")
+}
+
+test "a finish is timed, and is still the best after a reload" {
+  set_time_limit(180s)
+  expected = effortless_run()
+  time = wording.seconds(expected.race.ticks)
+  tab = open_game(frame_rate: 4)
+  tab.type("Road", "{expected.seed}")
+  tab.click("Start the race")
+  wait(64s)
+  expect tab.texts(css(".results h1")) == ["Finished in {time}"]
+  expect tab.is_visible(
+    "Road {expected.seed}. Your first finish here. Next time, you race its ghost."
+  )
+
+  tab.reload()
+  expect tab.is_visible("Your best here is {time}. Its ghost will race you.")
+  tab.type("Road", "999")
+  expect not tab.has_text(css(".start"), "Your best")
+}
+
+test "the ghost drives the saved run, and drops nothing in the player's urn" {
+  var best = Run(7), records = Records {}
+  while best.race.ending() is none { best.step(pilot.steer(best.race, :careful)) }
+  records.note(best)
+
+  tab = open_game()
+  tab.store(:local, "best-runs", json.encode(records))
+  tab.click("Start the race")
+  wait(5800ms)
+  tab.click("Pause")
+  tab.resize(1280, 800)
+  wait(100ms)
+  player = run.replayed(7, List.filled(160, :straight)).race
+  expect tab.texts(css(".gauge")) == gauges_for(player)
+
+  // The ghost whitens what's behind it, so that it has no channel as dark as each tile has.
+  ghost = run.replayed(7, best.driving[..160]).race.ball
+  camera = Camera(1280.0, 800.0, F64(player.ball.along) / 10_000.0, player.bends)
+  row = F64(ghost.along) / 10_000.0
+  ground = camera.point(F64(ghost.across) / 10_000.0, row)
+  expect ghost.motion == :rolling and ghost.row() > player.ball.row()
+  pixel = tab.color_at(css(".scene"), ground.x, ground.y - 0.2 * camera.lane_width(row))
+  expect min(pixel.r, min(pixel.g, pixel.b)) > 120
+}

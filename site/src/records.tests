@@ -1,0 +1,38 @@
+import ./pilot
+
+// The computer drives road 7, after dawdling for some ticks at the start.
+fn attempt(idle_ticks: Int, style: pilot.Style = :careful) -> Run {
+  var attempt = Run(7)
+  while attempt.race.ending() is none {
+    attempt.step(
+      if attempt.race.ticks < idle_ticks { :straight } else { pilot.steer(attempt.race, style) }
+    )
+  }
+
+  attempt
+}
+
+test "the faster of two finishes is kept, whichever came first, and comes back exactly" {
+  (fast, slow) = (attempt(0), attempt(400))
+  expect slow.race.ending() == :finished and fast.race.ticks < slow.race.ticks
+
+  var records = Records {}
+  for finish in each([fast, slow], [slow, fast]) { records.note(finish) }
+  expect json.try_decode<Records>(json.encode(records))?.best(7) == fast
+  expect records.best(8) is none
+}
+
+test "a lost race is no record, however short it was" {
+  var records = Records {}
+  records.note(attempt(0))
+  records.note(attempt(0, style: :greedy))
+  expect records.best(7) == attempt(0)
+}
+
+test "saved driving that doesn't finish is ignored, and can be beaten" {
+  var records = Records {}
+  records.drivings["7"] = each("", "rrr", "é?")
+  expect records.best(7) is none
+  records.note(attempt(0))
+  expect records.best(7) == attempt(0)
+}
