@@ -8,6 +8,7 @@ import ./pilot
 import ./road { Seed }
 import ./run { Run }
 import ./seeds
+import ./sound
 
 const tick_ms = 1000.0 / F64(ticks_per_second)
 
@@ -71,6 +72,7 @@ pub fn count_down() {
   @phase = :countdown(3 * ticks_per_count)
   @spare_ms = 0.0
   stand_still()
+  sound.count(is_go: false)
 }
 
 pub fn show_title() {
@@ -108,17 +110,24 @@ fn tick() {
   match @phase {
     :title if @run.race.ending() is not none => reset()
     :title => drive(pilot.steer(@run.race, :careful))
-    :countdown(ticks) => @phase = if ticks > 1 { :countdown(ticks - 1) } else { :racing }
+    :countdown(ticks) => count_to(ticks - 1)
     :racing => race_on()
     :ending(ticks) => @phase = if ticks > 1 { :ending(ticks - 1) } else { :results }
     :paused | :results => {}
   }
 }
 
+fn count_to(ticks_left: Int) {
+  @phase = if ticks_left > 0 { :countdown(ticks_left) } else { :racing }
+  if ticks_left % ticks_per_count == 0 { sound.count(is_go: ticks_left == 0) }
+}
+
 fn race_on() {
   drive(controls.steer)
   ghost.drive()
-  if @run.race.ending() is none { return }
+  if @run.race.ball.motion == :falling(0) { sound.fall() }
+  ending = @run.race.ending() else return
+  sound.ending(ending)
   ghost.note(@run)
   @phase = :ending(ending_ticks)
 }
@@ -128,5 +137,6 @@ fn drive(steer: Steer) {
   @run.step(steer)
   for bead in @run.race.road.urn.beads[beads_before..] {
     @tosses.push(Toss { color: bead.color, lane: F64(@ball_before.across) / F64(tile_size) })
+    if @phase == :racing { sound.bead(bead.color, beads_before) }
   }
 }

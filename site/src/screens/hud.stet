@@ -5,6 +5,7 @@ import ../color { Color }
 import ../controls
 import ../game
 import ../race { course_rows, ticks_allowed }
+import ../sound
 import ../wording
 
 const hurry_seconds = 10
@@ -56,6 +57,14 @@ pub view Dashboard() {
 
 pub view Tools() {
   <div class="tools">
+    <button
+      class="ghost icon"
+      aria-label="Mute"
+      aria-pressed={sound.is_muted}
+      on.click={sound.toggle()}
+    >
+      <Icon name={if sound.is_muted { icons.volume_x } else { icons.volume_2 }}/>
+    </button>
     if game.is_under_way {
       <button class="ghost icon" aria-label="Pause" on.click={game.pause()}>
         <Icon name={icons.pause}/>
