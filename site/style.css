@@ -14,6 +14,8 @@
 body { margin: 0; background: var(--night); }
 main { position: fixed; inset: 0; overflow: hidden; color: var(--ink); background: var(--night); outline: none; }
 h1, h2, p { margin: 0; }
+input, button:not(.primary, .ghost, .plain) { background-color: #2c2663; }
+kbd { border-radius: 4px; color: var(--ink); border-color: #5d5296; }
 
 /* The stage is the canvas and all that's laid over it, which is sized by the stage. */
 .stage { position: absolute; inset: 0; container-type: size; user-select: none; -webkit-user-select: none; }
@@ -28,6 +30,8 @@ h1, h2, p { margin: 0; }
 }
 
 .pause { width: 18rem; text-align: center; background: var(--panel); }
+.pause .stack { --gap: 0.6rem; }
+.pause button { width: 100%; min-height: 2.6rem; }
 
 /* The title's panel is beside the stage, or below it on an upright screen. */
 main { --title-width: min(28rem, 52vw); }
@@ -50,7 +54,7 @@ main { --title-width: min(28rem, 52vw); }
 .title .lead { font-size: 1.12em; }
 
 .start { display: grid; grid-template-columns: auto 1fr auto; align-items: center; gap: 0.75rem 0.6rem; }
-.start .primary { grid-column: 1 / -1; min-height: 3.25rem; font-size: 1.125rem; }
+.start .primary { grid-column: 1 / -1; width: 100%; min-height: 3.25rem; font-size: 1.125rem; }
 .start .hint { grid-column: 1 / -1; }
 .start .danger { color: #ff9aa6; }
 
@@ -63,10 +67,18 @@ main { --title-width: min(28rem, 52vw); }
 .surfaces { display: grid; grid-template-columns: 1fr 1fr; gap: 0.7rem 0.5rem; margin: 0; padding: 0; }
 .surfaces li { display: flex; align-items: center; gap: 0.55rem; margin: 0; }
 .swatch { flex: none; width: 1.9em; height: 1.9em; border-radius: 0.35em; }
+.swatch polyline { fill: none; stroke: #ffffffcc; stroke-width: 0.07; stroke-linecap: round; stroke-linejoin: round; }
+
+@media (height < 42rem) {
+  .title { gap: 0.55rem; padding-block: 0.5rem; font-size: 0.8rem; }
+  .start { row-gap: 0.5rem; }
+  .start .primary { min-height: 2.5rem; }
+  .surfaces { row-gap: 0.3rem; }
+}
 
 @media (orientation: portrait) {
   .at-title .stage { inset: 0 0 62% 0; }
-  .title { inset: 38% 0 0; width: auto; gap: 0.8rem; padding-block: 1rem; font-size: 0.92rem; }
+  .title { inset: 38% 0 0; width: auto; gap: 1.4vh; padding-block: 0.75rem; font-size: clamp(0.8rem, 1.9vh, 1.15rem); }
 }
 
 .results { position: absolute; inset: 0; display: grid; align-content: safe center; overflow-y: auto; background: linear-gradient(#1b1646, var(--night)); }

@@ -1,4 +1,4 @@
-import test_tabs { css, wait }
+import test_tabs { becomes_true, css, wait }
 import ./color { Color }
 import ./helpers { color_shown, open_game, start_race }
 
@@ -27,6 +27,7 @@ test "a race starts after a count of three, and a driver who only falls off meet
   }
 
   tab.key_down("left")
+  expect becomes_true(5s, () => tab.is_visible("Off the edge!"))
   wait(62s)
   expect tab.is_visible("The sun went down")
   tab.click("Copy a link to it")
@@ -50,4 +51,18 @@ test "leaving the tab pauses the race" {
   tab.show()
   tab.click("Menu")
   expect tab.is_visible("Start the race")
+}
+
+test "on a phone, the start button is in view and the figures don't overlap" {
+  (width, height) = each((360, 640), (390, 844), (667, 375))
+  tab = open_game()
+  tab.resize(width, height)
+  button = tab.bounding_box("Start the race")
+  expect button.y + button.height <= F64(height) and not tab.overflows_horizontally(css(".title"))
+
+  tab.click("Start the race")
+  expect not tab.overflows_horizontally(css(".gauge"))
+  for gauge in tab.bounding_boxes(css(".gauge")) {
+    expect not tab.bounding_boxes(css(".clock, .tools")).any(box => box.overlaps(gauge))
+  }
 }

@@ -26,7 +26,7 @@ pub fn summary(race: Race, ending: Ending) -> Text {
       "You kept every color in check. {leader.label} ended with {urn.percent(leader)}% of the urn."
     }
     :taken_over(color) => "It had {urn.count(color)} of the {urn.beads.size} beads after {distance(race)}. Swerve off it sooner."
-    :sunset => "You covered {distance(race)}. Touch more red early, and the road will get faster."
+    :sunset => "You covered {distance(race)}. Red that you touch early makes the whole road faster."
   }
 }
 

@@ -1,14 +1,20 @@
 // The ball, as it rolls, hops and falls.
 import browser
 import math { pi, tau }
-import ../ball { Ball, fall_ticks, hop_length, tile_size }
+import ../ball { Ball, fall_ticks, hop_length, tile_size, top_speed }
 import ./camera { Camera, Place, Point }
-import ./brushes { Pen, stroke }
+import ./brushes { Pen, faded, fill_shape, stroke }
+
+const trail_ticks = 9.0
 
 pub fn draw(pen: Pen, camera: Camera, ball: Ball, place: Place) {
   ground = camera.point(place.lane, place.row)
   radius = camera.lane_width(place.row) * 0.23
-  center = Point { x: ground.x, y: ground.y - radius * (0.85 + altitude(ball, place)) }
+  center = Point {
+    x: ground.x + radius * tumble(ball),
+    y: ground.y - radius * (0.85 + altitude(ball, place)),
+  }
+
   if ball.motion is not :falling(_) { draw_shadow(pen, ground, radius) }
 
   shine = pen.create_radial_gradient(
@@ -30,6 +36,20 @@ pub fn draw(pen: Pen, camera: Camera, ball: Ball, place: Place) {
   draw_stripe(pen, center, radius, place.row * 2.2, F64(ball.drift) / 1800.0)
 }
 
+// A streak along the way that the ball has come, which is longer and brighter the faster it's
+// going.
+pub fn draw_trail(pen: Pen, camera: Camera, ball: Ball, place: Place) {
+  if ball.motion != :rolling { return }
+  length = trail_ticks / F64(tile_size)
+  tail = camera.point(place.lane - F64(ball.drift) * length, place.row - F64(ball.speed) * length)
+  outline = [
+    camera.point(place.lane - 0.2, place.row),
+    camera.point(place.lane + 0.2, place.row),
+    tail,
+  ]
+  fill_shape(pen, outline, faded("#ffffff", 0.6 * F64(ball.speed) / F64(top_speed)))
+}
+
 // The ball's height above the road, in its own radii.
 fn altitude(ball: Ball, place: Place) -> F64 {
   match ball.motion {
@@ -40,6 +60,12 @@ fn altitude(ball: Ball, place: Place) -> F64 {
     }
     :falling(ticks) => -18.0 * (F64(ticks) / F64(fall_ticks)).powi(2)
   }
+}
+
+// A falling ball is drawn further and further out, in its own radii, or the road would hide it.
+fn tumble(ball: Ball) -> F64 {
+  :falling(ticks) = ball.motion else return 0.0
+  F64(ball.across).sign() * 10.0 * F64(ticks) / F64(fall_ticks)
 }
 
 fn draw_shadow(pen: Pen, ground: Point, radius: F64) {

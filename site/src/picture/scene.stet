@@ -36,6 +36,7 @@ fn draw(pen: Pen, width: F64, height: F64) {
   is_below_road = race.ball.motion is :falling(_)
   if is_below_road { marble.draw(pen, camera, race.ball, place) }
   track.draw(pen, camera, race)
+  marble.draw_trail(pen, camera, race.ball, place)
   draw_ghost(pen, camera)
   jar.draw(pen, camera, race, game.tosses)
   if not is_below_road { marble.draw(pen, camera, race.ball, place) }

@@ -1,11 +1,10 @@
 // The road's tiles, its start and finish, and the signs beside it.
 import browser
-import math { tau }
-import ../color { Color }
 import ../race { Race, course_rows, sight_rows }
 import ../road { Tile, lanes }
 import ./camera { Camera, Point, rows_behind }
 import ./brushes { Pen, faded, fill_shape, stroke_line }
+import ./markings { marking }
 
 const deck_paint = "#151233"
 
@@ -27,6 +26,8 @@ pub fn draw(pen: Pen, camera: Camera, race: Race) {
     }
   }
 
+  pen.global_alpha = arrival(camera, course_rows)
+  if race.road.rows() == course_rows { draw_gate(pen, camera) }
   pen.global_alpha = 1
 }
 
@@ -74,21 +75,6 @@ fn draw_tile(pen: Pen, patch: Patch, tile: Tile) {
   }
 }
 
-// Each color has a marking of its own, so that it can be told without seeing its hue.
-fn marking(color: Color) -> List<List<(F64, F64)>> {
-  match color {
-    :red => [[(0.3, 0.28), (0.5, 0.5), (0.7, 0.28)], [(0.3, 0.56), (0.5, 0.78), (0.7, 0.56)]]
-    :yellow => [ring]
-    :green => [[(0.3, 0.32), (0.7, 0.32)], [(0.3, 0.53), (0.7, 0.53)], [(0.3, 0.74), (0.7, 0.74)]]
-    :blue => [[(0.26, 0.4), (0.5, 0.78)], [(0.44, 0.28), (0.74, 0.76)]]
-  }
-}
-
-const ring: List<(F64, F64)> = List.filled_by(21, i => {
-  angle = tau * F64(i) / 20.0
-  (0.5 + 0.2 * angle.cos(), 0.53 + 0.25 * angle.sin())
-})
-
 fn draw_checkers(pen: Pen, camera: Camera, row: Int) {
   for lane in 0..lanes {
     patch = Patch { camera, lane, row }
@@ -108,4 +94,22 @@ fn draw_sign(pen: Pen, camera: Camera, row: Int, turns_right: Bool) {
     Point { x: foot.x - reach, y: foot.y - size },
   ]
   stroke_line(pen, arrow, "#f4efffcc", size * 0.4)
+}
+
+// A checkered banner on two posts, over the finish line.
+fn draw_gate(pen: Pen, camera: Camera) {
+  row = F64(course_rows)
+  (left, right) = (camera.point(-0.15, row), camera.point(F64(lanes) + 0.15, row))
+  square = (right.x - left.x) / 20.0
+  top = left.y - square * 7.0
+  for foot in [left, right] {
+    stroke_line(pen, [foot, Point { x: foot.x, y: top }], "#f4efff", square * 0.3)
+  }
+
+  for column in 0..20 {
+    for line in 0..2 {
+      pen.fill_style = if (column + line) % 2 == 0 { "#f4efff" } else { deck_paint }
+      pen.fill_rect(left.x + F64(column) * square, top + F64(line) * square, square, square)
+    }
+  }
 }

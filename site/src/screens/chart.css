@@ -2,11 +2,11 @@
 .story { display: grid; align-content: center; min-height: 2lh; font-size: clamp(0.95rem, 2.6vmin, 1.25rem); }
 
 .chart { display: grid; grid-template-columns: minmax(0, 1fr) 6.2rem; gap: 0.4rem 0.6rem; }
-.chart h2 { grid-column: 1 / -1; margin-top: 0.6rem; color: var(--soft-ink); font: 400 0.85rem/1.3 var(--font-sans); letter-spacing: 0; }
+.chart h2 { grid-column: 1 / -1; margin-top: 0.6rem; color: var(--soft-ink); font: 400 0.85rem/1.3 var(--font-sans); letter-spacing: 0; text-wrap: wrap; }
 .chart h2:first-child { margin-top: 0; }
 
 canvas { width: 100%; cursor: crosshair; touch-action: pan-y; }
-.ribbons { height: clamp(10rem, 33vh, 24rem); animation: unroll 1.2s ease-out; }
+.ribbons { height: clamp(10rem, 29vh, 24rem); animation: unroll 1.2s ease-out; }
 .map { height: clamp(3rem, 8vh, 5rem); animation: unroll 1.2s ease-out; }
 
 @keyframes unroll {
@@ -34,9 +34,11 @@ canvas { width: 100%; cursor: crosshair; touch-action: pan-y; }
   text-align: center;
 }
 
-.stretches span { width: 100%; min-height: 2px; border-radius: 3px 3px 0 0; background: #5d5296; }
+.stretches b { font-weight: inherit; }
+.stretches small { color: inherit; font-size: 0.85em; white-space: nowrap; }
+.stretches .column { width: 100%; min-height: 2px; border-radius: 3px 3px 0 0; background: #5d5296; }
 .stretches [aria-pressed="true"] { color: var(--ink); font-weight: 700; background: none; }
-.stretches [aria-pressed="true"] span { background: var(--ink); }
+.stretches [aria-pressed="true"] .column { background: var(--ink); }
 
 @media (width < 40rem) {
   .chart { grid-template-columns: minmax(0, 1fr) 2.2rem; }

@@ -69,7 +69,9 @@ pub view Chart() {
       on.pointermove={choose_under(event)}
       on.mount={await keep_painted(element, :map)}
     ></canvas>
-    <h2>"How much of the road each stretch led to. Choose one to follow it."</h2>
+    <h2>
+      "Choose some rows to follow. Each bar is how much of the road they led to, and a tile can descend from several."
+    </h2>
     <div class="stretches">
       for i, stretch in @stretches key i {
         <button
@@ -79,8 +81,9 @@ pub view Chart() {
           style.width="{F64(stretch.to - stretch.from) * 100.0 / F64(@road.rows())}%"
           on.click={@chosen = i}
         >
-          "{@legacies[i].percent}%"
-          <span style.height="{F64(@legacies[i].percent) * 0.07}rem"></span>
+          <b>"{@legacies[i].percent}%"</b>
+          <span class="column" style.height="{F64(@legacies[i].percent) * 0.06}rem"></span>
+          <small>"{stretch.from + 1}" <span class="wide-only">"–{stretch.to}"</span></small>
         </button>
       }
     </div>

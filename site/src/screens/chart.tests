@@ -69,7 +69,8 @@ test "the chart shows the race that was driven, and follows the stretch that's c
   expect Color.all.map(color => model.road.urn.count(color)) == [29, 8, 11, 9]
   expect tab.is_visible("It had 29 of the 57 beads after 42 of 240 rows. Swerve off it sooner.")
   expect tab.texts(css(".shares li")) == ["Red 51%", "Yellow 14%", "Green 19%", "Blue 16%"]
-  expect tab.texts(css(".stretches button")) == ["41%", "12%", "0%"]
+  expect tab.texts(css(".stretches b")) == ["41%", "12%", "0%"]
+  expect tab.texts(css(".stretches small")) == ["1–20", "21–40", "41–43"]
   expect tab.texts(css(".story > *")) == [
     "In rows 1–20 you touched 11 red, 3 yellow, 5 green and 1 blue.",
     "That snowballed into 113 tiles, or 41% of the road.",

@@ -5,7 +5,7 @@
   inset: 18.5cqh 0 auto;
   translate: 0 -50%;
   display: grid;
-  grid-template-columns: repeat(2, minmax(0, 12rem));
+  grid-template-columns: repeat(2, minmax(0, clamp(8rem, 26cqh, 13rem)));
   justify-content: center;
   gap: 1cqh calc(var(--jar-radius) * 2.7);
   margin: 0;
@@ -33,7 +33,7 @@
 .bar { grid-column: 1 / -1; height: 0.45em; border-right: 2px solid var(--ink); background: #ffffff22; }
 .bar span { display: block; height: 100%; background: currentColor; transition: width 0.15s; }
 
-@container (width < 34rem) {
+@container (width < 26rem) {
   .gauge { align-items: center; }
   .gauge small { display: block; }
 }
@@ -47,6 +47,8 @@
 .hurry b { color: #ffb27a; }
 
 .tools { position: absolute; top: 0.8rem; right: 0.8rem; display: flex; gap: 0.25rem; }
+.tools.low { top: auto; bottom: 0.8rem; border-radius: var(--radius); background: #0d0b24b8; }
+.tools button { color: var(--ink); font-size: 1.1rem; }
 
 .notice {
   position: absolute;
@@ -56,6 +58,7 @@
   padding: 0.25em 0.9em;
   border-radius: 1em;
   color: var(--night);
+  background: var(--ink);
   font-size: clamp(0.8rem, 2.2cqmin, 1.1rem);
   font-weight: 700;
   white-space: nowrap;

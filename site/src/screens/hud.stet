@@ -41,7 +41,9 @@ pub view Dashboard() {
     <small>{wording.distance(game.run.race)}</small>
   </div>
   if game.is_under_way {
-    if @warning is some(warning) {
+    if game.run.race.ball.motion is :falling(_) {
+      <p class="notice">"Off the edge!"</p>
+    } else if @warning is some(warning) {
       <p class="notice" style.background-color={@leader.paint}>{warning}</p>
     }
     <div class="pads with-touch" aria-hidden="true">
@@ -51,12 +53,14 @@ pub view Dashboard() {
   }
   if game.count is some(count) { <p class="count" role="status" key={count}>"{count}"</p> }
   if game.phase is :ending(_) and game.run.race.ending() is some(ending) {
-    <p class="verdict" role="status">{wording.headline(game.run.race, ending)}</p>
+    <p class="verdict" role="status" style.color={if ending is :taken_over(color) { color.paint }}>
+      {wording.headline(game.run.race, ending)}
+    </p>
   }
 }
 
 pub view Tools() {
-  <div class="tools">
+  <div class="tools" class.low={game.phase == :title}>
     <button
       class="ghost icon"
       aria-label="Mute"

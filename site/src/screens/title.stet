@@ -3,6 +3,7 @@ import icons { Icon }
 import ../color { Color }
 import ../game
 import ../ghost
+import ../picture/markings { marking }
 import ../race { seconds_allowed }
 import ../seeds
 import ../wording
@@ -16,7 +17,7 @@ pub view Title() {
     <ul class="surfaces">
       for color in Color.all {
         <li>
-          <span class="swatch {color.name}" style.background-color={color.paint}></span>
+          <Swatch color={color}/>
           <span><b>{color.label}</b> " {color.effect}"</span>
         </li>
       }
@@ -42,6 +43,14 @@ pub view Title() {
     </p>
     <p class="hint with-touch">"Hold the left or right side of the screen to steer."</p>
   </section>
+}
+
+view Swatch(color: Color) {
+  <svg class="swatch" viewBox="0 0 1 1" aria-hidden="true" style.background-color={color.paint}>
+    for i, line in marking(color) key i {
+      <polyline points={line.map(((x, y)) => "{x},{1.03 - y}").join(" ")}/>
+    }
+  </svg>
 }
 
 view StartForm() {
