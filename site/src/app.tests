@@ -1,6 +1,7 @@
 import test_tabs { becomes_true, css, wait }
 import ./color { Color }
-import ./helpers { color_shown, open_game, start_race }
+import ./helpers { color_shown, gauges_for, open_game, start_race }
+import ./race { Race }
 
 with test_tabs
 
@@ -65,4 +66,39 @@ test "on a phone, the start button is in view and the figures don't overlap" {
   for gauge in tab.bounding_boxes(css(".gauge")) {
     expect not tab.bounding_boxes(css(".clock, .tools")).any(box => box.overlaps(gauge))
   }
+}
+
+test "R starts over with a fresh urn and clock, even from the pause" {
+  tab = start_race()
+  wait(2s)
+  if each(false, true) { tab.press("p") }
+  tab.press("r")
+  expect tab.texts(css(".gauge")) == gauges_for(Race(7)) and tab.is_visible("60 s")
+  expect tab.texts(css(".count")) == ["3"]
+}
+
+test "the frame rate has no effect on the race" {
+  set_time_limit(120s)
+  tab = open_game(frame_rate: each(5, 50))
+  tab.click("Start the race")
+  wait(5800ms)
+  var model = Race(7)
+  for _ in 0..160 { model.step(:straight) }
+  expect tab.texts(css(".gauge")) == gauges_for(model)
+}
+
+test "the computer drives behind the title, unless motion is to be reduced" {
+  is_reduced = each(false, true)
+  tab = open_game()
+  tab.set_reduced_motion(is_reduced)
+  tab.reload()
+  wait(2s)
+  expect (tab.texts(css(".gauge")) == gauges_for(Race(7))) == is_reduced
+}
+
+test "nothing that's done at random breaks the page" {
+  set_time_limit(180s)
+  tab = open_game(frame_rate: 4)
+  tab.run_random_steps(40)
+  expect tab.count(css(".scene")) == 1
 }

@@ -1,5 +1,5 @@
 import test_tabs { BrowserTab, css, wait }
-import ./helpers { gauges_for, start_race }
+import ./helpers { gauges_for, open_game, start_race }
 import ./race { Race }
 
 with test_tabs
@@ -51,4 +51,16 @@ test "a key that's let go during a pause doesn't go on steering" {
   tab.click("Resume")
   wait(1800ms)
   expect_steering(tab, edit model, :straight, 10)
+}
+
+test "a finger that's still down at the results doesn't steer the next race" {
+  set_time_limit(180s)
+  tab = open_game(frame_rate: 4)
+  tab.click("Start the race")
+  tab.finger_down(css(".wheel"), 80.0, 200.0)
+  wait(64s)
+  tab.finger_up()
+  tab.click("New road")
+  expect tab.is_visible("60 s") and tab.address() != "/?road=7"
+  expect tab.count(css(".pads .held")) == 0
 }

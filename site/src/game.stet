@@ -81,6 +81,12 @@ pub fn show_title() {
   @phase = :title
 }
 
+// The stage is hidden now, so it may never hear of a finger that's lifted from it.
+fn show_results() {
+  controls.release_all()
+  @phase = :results
+}
+
 fn reset() {
   @run = Run(@seed)
   @ball_before = @run.race.ball
@@ -108,11 +114,13 @@ fn stand_still() {
 fn tick() {
   stand_still()
   match @phase {
+    :title if Window.matches_media("(prefers-reduced-motion: reduce)") => {}
     :title if @run.race.ending() is not none => reset()
     :title => drive(pilot.steer(@run.race, :careful))
     :countdown(ticks) => count_to(ticks - 1)
     :racing => race_on()
-    :ending(ticks) => @phase = if ticks > 1 { :ending(ticks - 1) } else { :results }
+    :ending(ticks) if ticks > 1 => @phase = :ending(ticks - 1)
+    :ending(_) => show_results()
     :paused | :results => {}
   }
 }
