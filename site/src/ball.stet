@@ -54,6 +54,12 @@ pub fn Ball.row(self) -> Size { @along / tile_size }
 
 // The number of the tile that the ball is touching. It touches none in the air or off the road.
 pub fn Ball.contact(self) -> Size? {
+  claim (result is not none) == (@motion == :rolling and 0 <= @across < lanes * tile_size)
+  claim if result is some(tile) {
+    0 <= @across - tile % lanes * tile_size < tile_size
+      and 0 <= @along - tile / lanes * tile_size < tile_size
+  }
+
   if @motion != :rolling or not @is_over_road() { return none }
   @row() * lanes + @across / tile_size
 }

@@ -26,6 +26,9 @@ pub type Race {
   claim @road.tiles.size == rows_in_sight(@ball) * lanes
 
 pub fn Race.new(seed: Seed) -> Race {
+  claim result.road.seed == seed and result.road.is_freshly_drawn(0)
+  claim every tile in result.road.tiles { not tile.is_touched }
+
   var road = Road(seed)
   road.extend_to(rows_in_sight(Ball {}))
   Race { road, bends: bends.lay_out(seed, course_rows) }
@@ -40,6 +43,12 @@ pub fn Race.ending(self) -> Ending? {
   claim if result is some(:taken_over(color)) { has_taken_over(@road.urn, color) }
   claim if result is some(:finished) { @ball.row() >= course_rows }
   claim if result is some(:sunset) { @ticks == ticks_allowed and @ball.row() < course_rows }
+  claim if result is some(:finished) {
+    every color: Color {
+      @road.urn.count(color) <= @road.urn.beads.count(bead => bead.color != color)
+    }
+  }
+
   claim if result is none { @ticks < ticks_allowed and @ball.row() < course_rows }
 
   leader = @road.urn.leader()
@@ -68,7 +77,8 @@ pub fn Race.surface(self) -> Color? { @road.tiles.get(try @ball.contact())?.colo
 pub fn Race.step(edit self, steer: Steer) {
   spec is_on = (old self).ending() is none
   claim if is_on { @ticks == old @ticks + 1 } else { identical(self, old self) }
-  claim keeps_tiles(old @road, @road)
+  claim keeps_tiles(old @road, @road) and @road.seed == old @road.seed
+  claim @road.is_freshly_drawn(old @road.tiles.size)
 
   // The tile under the ball is touched, and no other is, whether it's old or new.
   claim every i, tile in @road.tiles {

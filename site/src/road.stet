@@ -69,6 +69,11 @@ pub fn Road.lay_tile(edit self) {
   @tiles.push(Tile { color: @urn.beads[bead].color, bead })
 }
 
+// The tiles from number `first` on were all drawn from the urn as it is now.
+pub spec fn Road.is_freshly_drawn(self, first: Size) -> Bool {
+  every i in first..@tiles.size { @tiles[i].bead == pick(@seed, i, @urn.beads.size) }
+}
+
 // Lays tiles until the road is `rows` long.
 pub fn Road.extend_to(edit self, rows: Size) {
   while @tiles.size < rows * lanes { @lay_tile() }
