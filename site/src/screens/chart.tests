@@ -41,13 +41,22 @@ fn expect_map(tab: BrowserTab, model: Race, stretch: Stretch) {
 fn expect_ribbons(tab: BrowserTab, model: Race) {
   box = tab.bounding_box(css(".ribbons"))
   scale = box.height - 36.0
+  descendants = story.descendants(model.road, Stretch { from: 0, to: 20 })
   var top = 0.0
   for i, color in Color.all {
     expect tint_at(tab, ".ribbons", 2.0, F64(i) * (scale / 4.0 + 12.0) + 12.0) == (color, false)
 
     thickness = scale * F64(model.road.urn.count(color)) / F64(model.road.urn.beads.size)
     expect tint_at(tab, ".ribbons", box.width - 3.0, top + 2.0) == (color, false)
-    expect color_shown(tab, ".ribbons", box.width - 3.0, top + thickness / 2.0) == color
+
+    // The bright core is the beads that came from the first 100 tiles, or from their descendants.
+    traced = model.road.urn.beads.count(
+      bead => bead.color == color and bead.tile is some(tile) and (tile < 100 or descendants[tile])
+    )
+    reach = scale * F64(traced) / F64(model.road.urn.beads.size) / 2.0
+    middle = top + thickness / 2.0
+    expect color_shown(tab, ".ribbons", box.width - 3.0, middle + reach - 2.0) == color
+    expect tint_at(tab, ".ribbons", box.width - 3.0, middle + reach + 2.0) == (color, false)
     expect tint_at(tab, ".ribbons", box.width - 3.0, top + thickness - 2.0) == (color, false)
     top += thickness + 12.0
     if i < 3 {

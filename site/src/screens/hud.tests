@@ -1,11 +1,40 @@
-import test_tabs { css, role, wait }
+import test_tabs { BrowserTab, css, role, wait }
+import ../color { Color }
 import ../helpers { color_shown, drive_until, gauges_for, start_race }
 import ../picture/camera { Camera }
 import ../race { Race }
 
 with test_tabs
 
-test "the gauges, the clock and the painted tiles follow the race" {
+fn width_of(tab: BrowserTab, selector: Str) -> F64 { tab.bounding_box(css(selector)).width }
+
+// A gauge's bar is full when its color has half of the urn.
+fn expect_bars(tab: BrowserTab, model: Race) {
+  progress = width_of(tab, ".progress span") / width_of(tab, ".progress")
+  expect progress.is_near(F64(model.ball.row()) / 240.0, 0.002)
+  for i, color in Color.all {
+    bar = ".gauge:nth-child({i + 1}) .bar"
+    share = F64(model.road.urn.count(color)) / F64(model.road.urn.beads.size)
+    expect (width_of(tab, "{bar} span") / width_of(tab, bar)).is_near(2.0 * share, 0.025)
+  }
+}
+
+// These are the beads' places in a window of 1280 by 800.
+fn expect_beads(tab: BrowserTab, model: Race) {
+  spacing = 69.0 / (F64(model.road.urn.beads.size) + 14.0).sqrt()
+  for i, bead in model.road.urn.beads {
+    distance = spacing * (F64(i) + 0.6).sqrt()
+    angle = F64(i) * 2.399963 + F64(model.ball.along) * 0.000006
+    expect color_shown(
+      tab,
+      ".scene",
+      640.0 + distance * angle.cos(),
+      148.0 + distance * angle.sin(),
+    ) == bead.color
+  }
+}
+
+test "the gauges, the clock and the painted urn and tiles follow the race" {
   set_time_limit(120s)
   tab = start_race()
   var model = Race(7)
@@ -20,6 +49,8 @@ test "the gauges, the clock and the painted tiles follow the race" {
 
   tab.resize(1280, 800)
   wait(100ms)
+  expect_bars(tab, model)
+  expect_beads(tab, model)
   camera = Camera(1280.0, 800.0, F64(model.ball.along) / 10_000.0, model.bends)
   for row in model.ball.row() + 3..model.ball.row() + 10 {
     for lane in 0..5 {
