@@ -1,5 +1,5 @@
 // One race: the ball on its road, the clock, and how it all ends.
-import ./ball { Ball, Bend, Steer, ticks_per_second }
+import ./ball { Ball, Bend, Steer, ticks_per_second, tile_size }
 import ./bends
 import ./color { Color }
 import ./road { Road, Seed, keeps_tiles, lanes }
@@ -23,7 +23,7 @@ pub type Race {
 }
   claim @bends.size == course_rows and @ticks <= ticks_allowed
   // There's always road under the ball and ahead of it, but no tile is drawn before it's in sight.
-  claim @road.tiles.size == rows_in_sight(@ball) * lanes
+  claim @road.tiles.size == min(@ball.along / tile_size + 1 + sight_rows, course_rows) * lanes
 
 pub fn Race.new(seed: Seed) -> Race {
   claim result.road.seed == seed and result.road.is_freshly_drawn(0)

@@ -31,7 +31,10 @@ pub fn Stretch.led_to(self, bead: Bead, descendants: [Bool]) -> Bool {
 pub fn descendants(road: Road, stretch: Stretch) -> List<Bool> {
   claim result.size == road.tiles.size
   claim every i, tile in road.tiles {
-    result[i] == stretch.led_to(road.urn.beads[tile.bead], result)
+    result[i] == match road.urn.beads[tile.bead].tile {
+      some(parent) => stretch.from * lanes <= parent < stretch.to * lanes or result[parent]
+      none => false
+    }
   }
 
   // A bead is always older than the tiles that are drawn from it, so one pass is enough.
