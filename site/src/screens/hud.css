@@ -96,3 +96,8 @@
 .pads span:first-child { left: 0.75rem; }
 .pads span:last-child { right: 0.75rem; }
 .pads .held { color: var(--night); background: var(--ink); }
+
+/* Above the title on a small phone, there's only room for the odds. */
+@container (height < 18rem) {
+  .gauge small { display: none; }
+}
