@@ -1,0 +1,1 @@
+{"drivings":{"7":"llllllllllllllllllllllllllllllllllllllllllllllllllllllllllllrrrrrrrrrsssssssssssssssssssssssssssssssssssssssssssssssssssssssssssssssssssslllllllsssrrrrrrrsrsrsrssssssssssssssssssssssssllllllllslssrrrrrrrrlllsssssssssssssssssssssssssssssssssssssssssllllllllsllllssssslsssslssslsssllllllllllllslrrsslssslsslsslrrrrrrrrrrrrrsrsrssrsssslllllllllrrrrrrrllllllllllllllllrssssssslllllllllrsssssssssssssssssssssssssssssssssssssssssssssssssrrrrrrrrslllllllllllllllllllllllllrsssssssrrrrrrrrsllsssssssssssssssssssssssssssssssssssssssllllllllllssssssssssssslslslsssssssssssssssssssssssssssssssssllllllssssssrrrrrrssssssssssssrssssrsssrsssrsssrrrrrrrrrrrrrrrrrrrrrrsrsrsrrsrssrsrrrrrrrrllllrrsrrrrsrssssssssssssssssssssssssrrrrrrrrrrrrrssssssssssssssssslllllllllllllllrrrrrrrrrrrrrrrrrrrsssssssslllllsssssrrrrrsrslllllllssslsssslssssssssslllllllsrrrrrrrrrrrrrrrrrrrssssrssrsssrssslllssssssssssssrrrrrrlllsssssssssssrrrrrrsrrsrssllllssssssssslrrrrrrrsrrrrrrrrslllllllllllllssssssssssssssssssssssssssrrrrrrsssrrrrrrsssrssrsssrsssssssssssssssslsssssslsslslslslsllslslsllslslslslslllllllllrrrsssssslslslslsssslssrrrssrslllllllllllrsssssssslllllllllllllllllllllsslslslsslslsslssslsrrrrrrrrrrsrsssssssssssssssssslllllllllllllllllllslrrrrrrrrrrrrrrrlllllllllllllsssrrrrrrrsrlllssssssssssssssssssslllslslslsslsslslslsssssssssssslssssllllllllllrrsssssllllllllllllllllllllsrrrrrrssssssslllllllllllllrrrrrrrrsssssssslllllsslssssssssssssssssssssssssllllllllllssssssssssllllllslrrrrrrsrlllllsssssssssslrrrrsrsssrssssrslllllllrrrrrrrrllsssssrrrrsrslllllssssrrrrrrrrrrrrrrrrrrrrrrrrrrrrrrrrrrrrrrrrrrrrrrrrrrssrssrssssrssssrssssssssrsssssssssssrrrrrrrrrrlsssssssssssssssssssssssssssllllllslsllllllllrrrrrrrrssssssllllllllllllllllllllllllllllllllllllllllrssssssssslsslslssrrrrrssssssrsssssllllllllllllllssslllslslsslllllllllllssssssssslsssssssssssssssssssssssssssssrrrrrrrrsrsrslssssssssrssrssrlssssrrrrsssrsssrssrsssrssssssssrsssssssssssssssssssssssssrsssssrrrrrrrrrrrrrrrssssssllllssssrrrrrrrssrrrrrrrrsssrssllllllllrrrrssssssssssssllllllllllllllllllllllllllsslsssslssrrrrssssss"}}
