@@ -1,5 +1,5 @@
 // The shape of the course. It depends on the seed alone, and not on the driving.
-import random
+import random { Rng }
 import ./ball { Bend }
 import ./road { Seed }
 
@@ -15,18 +15,21 @@ const stream = 1_000_000
 pub fn lay_out(seed: Seed, rows: Size) -> List<Bend> {
   claim result.size == rows
 
+  // `below` and `float` stay the same from one release of Stet to the next, and these two may not.
+  claim Rng.chance never called and Rng.between never called
+
   var generator = random.stream(seed, stream)
-  var bends = List<Bend>(), side = if generator.chance(0.5) { 1 } else { -1 }
+  var bends = List<Bend>(), side = if generator.float() < 0.5 { 1 } else { -1 }
   bends.grow_by(opening_straight, 0)
   while bends.size < rows {
-    length = generator.between(16, 28)
-    sharpest = side * generator.between(55, 100)
+    length = 16 + generator.below(13)
+    sharpest = side * (55 + generator.below(46))
     for row in 0..length {
       bends.push(sharpest * min(min(row + 1, length - row), easing_rows) / easing_rows)
     }
 
-    bends.grow_by(generator.between(2, 12), 0)
-    if generator.chance(0.8) { side = -side }
+    bends.grow_by(2 + generator.below(11), 0)
+    if generator.float() < 0.8 { side = -side }
   }
 
   bends.truncate(rows)
