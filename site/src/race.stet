@@ -3,7 +3,7 @@ import ./ball { Ball, Bend, Steer, ticks_per_second, tile_size }
 import ./bends
 import ./color { Color }
 import ./road { Road, Seed, keeps_tiles, lanes }
-import ./urn { Urn }
+import ./urn { Bead, Urn }
 
 pub const course_rows = 240
 
@@ -83,6 +83,14 @@ pub fn Race.step(edit self, steer: Steer) {
   // The tile under the ball is touched, and no other is, whether it's old or new.
   claim every i, tile in @road.tiles {
     tile.is_touched == (old @road.is_touched(i) or (is_on and old @ball.contact() == some(i)))
+  }
+
+  // If that tile is newly touched, its bead goes in after the others. Nothing else in the urn
+  // changes.
+  claim if is_on and old @ball.contact() is some(tile) and not old @road.tiles[tile].is_touched {
+    @road.urn.beads == old @road.urn.beads + [Bead { color: old @road.tiles[tile].color, tile }]
+  } else {
+    @road.urn.beads == old @road.urn.beads
   }
 
   if @ending() is not none { return }

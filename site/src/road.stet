@@ -27,17 +27,36 @@ pub type Road { pub readonly seed: Seed, pub readonly urn: Urn, pub readonly til
   claim every i, tile in @tiles {
     if @urn.beads[tile.bead].tile is some(parent) { parent < i }
   }
-  claim every bead in @urn.beads {
-    if bead.tile is some(parent) { parent < @tiles.size }
+  // Each bead after the starting ones names a touched tile of its own color, and each touched tile
+  // is named by just one bead.
+  claim every i, bead in @urn.beads {
+    match bead.tile {
+      none => i < starting_beads
+      some(parent) => i >= starting_beads
+        and parent < @tiles.size
+        and @tiles[parent].is_touched
+        and @tiles[parent].color == bead.color
+    }
   }
-  claim every method { keeps_tiles(old self, self) }
+  claim every i, tile in @tiles {
+    @urn.beads.count(bead => bead.tile == some(i)) == Int(tile.is_touched)
+  }
+  claim every method { keeps_tiles(old self, self) and keeps_beads(old self, self) }
 
-// No tile that has been laid is removed or recolored, and none that was touched can be touched
-// anew.
+// No tile that has been laid is removed, recolored or credited to another bead, and none that was
+// touched can be touched anew.
 pub spec fn keeps_tiles(before: Road, after: Road) -> Bool {
   before.tiles.size <= after.tiles.size and every i, tile in before.tiles {
-    after.tiles[i].color == tile.color and (after.tiles[i].is_touched or not tile.is_touched)
+    after.tiles[i].color == tile.color
+      and after.tiles[i].bead == tile.bead
+      and (after.tiles[i].is_touched or not tile.is_touched)
   }
+}
+
+// Each bead that was in the urn is still in its place, with the same color and the same tile.
+pub spec fn keeps_beads(before: Road, after: Road) -> Bool {
+  before.urn.beads.size <= after.urn.beads.size
+    and every i, bead in before.urn.beads { after.urn.beads[i] == bead }
 }
 
 pub fn Road.new(seed: Seed) -> Road { Road { seed, urn: Urn(), tiles: [] } }
@@ -76,6 +95,12 @@ pub spec fn Road.is_freshly_drawn(self, first: Size) -> Bool {
 
 // Lays tiles until the road is `rows` long.
 pub fn Road.extend_to(edit self, rows: Size) {
+  claim @tiles.size == max(old @tiles.size, rows * lanes)
+  claim @tiles[..old @tiles.size] == old @tiles
+  claim every i in old @tiles.size..@tiles.size { not @tiles[i].is_touched }
+  claim @is_freshly_drawn(old @tiles.size)
+  claim identical(@urn, old @urn) and @seed == old @seed
+
   while @tiles.size < rows * lanes { @lay_tile() }
 }
 
@@ -95,7 +120,9 @@ pub fn Road.touch(edit self, number: Size) {
   }
 
   claim @tiles.size == old @tiles.size and @seed == old @seed
-  claim every i, was in old @tiles { @tiles[i].is_touched == (was.is_touched or i == number) }
+  claim every i, was in old @tiles {
+    @tiles[i] == Tile { ..was, is_touched: was.is_touched or i == number }
+  }
 
   if @tiles[number].is_touched { return }
   @tiles[number].is_touched = true
