@@ -50,7 +50,11 @@ pub data Ball {
   motion: Motion = :rolling,
 }
 
-pub fn Ball.row(self) -> Size { @along / tile_size }
+pub fn Ball.row(self) -> Size {
+  claim 0 <= @along - result * tile_size < tile_size
+
+  @along / tile_size
+}
 
 // The number of the tile that the ball is touching. It touches none in the air or off the road.
 pub fn Ball.contact(self) -> Size? {
@@ -64,12 +68,43 @@ pub fn Ball.contact(self) -> Size? {
   @row() * lanes + @across / tile_size
 }
 
+// No bend can throw the ball sideways faster than this, even on blue.
+const top_drift = 3500
+
+// Bounds on any ball that left the start this many ticks ago, which keep its sums from overflowing.
+pub spec fn Ball.is_within_reach(self, ticks: Int) -> Bool {
+  @drift.abs() <= top_drift
+    and (@across - road_width / 2).abs() <= top_drift * ticks
+    and @along <= top_speed * ticks
+    and match @motion {
+      :rolling => true
+      :hopping(from) => 0 <= from <= @along
+      :falling(fallen) => 0 <= fallen < fall_ticks
+    }
+}
+
 fn Ball.is_over_road(self) -> Bool { 0 <= @across < road_width }
 
 // Moves the ball on by one tick. `surface` is the color of the tile that it's touching.
 pub fn Ball.advance(edit self, steer: Steer, surface: Color?, bend: Bend) {
   // The ball never goes backward, and is never so fast that it could roll past a row.
   claim old @along <= @along <= old @along + top_speed
+
+  // Unless it's falling, it moves by its speed and its drift, and it can't stall.
+  claim if old @motion is not :falling(_) {
+    @along == old @along + @speed and @across == old @across + @drift and @speed > 0
+  }
+
+  // Yellow starts a hop that's two rows long. A fall costs time and gains no ground, and ends in
+  // the middle of the road, at a standstill.
+  claim match old @motion {
+    :falling(ticks) if ticks + 1 < fall_ticks =>
+      @motion == :falling(ticks + 1) and @along == old @along
+    :falling(_) => self == Ball { across: lanes * tile_size / 2, along: old @along }
+    _ if surface == :yellow => @motion == :hopping(from: old @along)
+    :hopping(from) if @along - from < 2 * tile_size => @motion == :hopping(from)
+    else => @motion == if 0 <= @across < lanes * tile_size { :rolling } else { :falling(0) }
+  }
 
   if @motion is :falling(ticks) {
     @fall(ticks + 1)
@@ -105,5 +140,54 @@ fn Ball.fall(edit self, ticks: Int) {
     @across += @drift / 2
   } else {
     self = Ball { along: @along }
+  }
+}
+
+// The ball as it will be in a tick. Claims use this, since they can't call a function that edits.
+pub fn Ball.advanced(take self, steer: Steer, surface: Color?, bend: Bend) -> Ball {
+  var ball = self
+  ball.advance(steer, surface, bend)
+  ball
+}
+
+// The lemmas below compare two ticks from the same ball. Each is for the ticks that don't overflow,
+// which `Race.step` shows is all that a race can have.
+
+// On any surface and in any bend, a steer takes the ball further its way than any other does.
+pub proof fn steering_works(ball: Ball, one: Steer, other: Steer, surface: Color?, bend: Bend) {
+  require ball.motion is not :falling(_)
+  require (one, other) is (:left, :straight) | (:straight, :right) | (:left, :right)
+  claim if ball.advanced(one, surface, bend) returns to_left
+      and ball.advanced(other, surface, bend) returns to_right {
+    to_left.across < to_right.across
+  }
+}
+
+pub proof fn bends_never_pull_inward(ball: Ball, steer: Steer, surface: Color?, bend: Bend) {
+  claim if ball.advanced(steer, surface, bend) returns in_bend
+      and ball.advanced(steer, surface, 0) returns on_straight {
+    if bend > 0 {
+      in_bend.across <= on_straight.across
+    } else {
+      in_bend.across >= on_straight.across
+    }
+  }
+}
+
+pub proof fn red_is_fastest(ball: Ball, steer: Steer, color: Color, bend: Bend) {
+  claim if ball.advanced(steer, :red, bend) returns on_red
+      and ball.advanced(steer, color, bend) returns on_other {
+    on_other.speed <= on_red.speed
+  }
+}
+
+// Grip is how near the drift comes to what the player is asking for.
+pub proof fn green_grips_most_and_blue_least(ball: Ball, steer: Steer, more: Color, less: Color) {
+  require more == :green or less == :blue
+
+  spec wanted = steer.direction * steering_speed
+  claim if ball.advanced(steer, more, 0) returns gripping
+      and ball.advanced(steer, less, 0) returns slipping {
+    (wanted - gripping.drift).abs() <= (wanted - slipping.drift).abs()
   }
 }

@@ -24,10 +24,15 @@ pub type Race {
   claim @bends.size == course_rows and @ticks <= ticks_allowed
   // There's always road under the ball and ahead of it, but no tile is drawn before it's in sight.
   claim @road.tiles.size == min(@ball.along / tile_size + 1 + sight_rows, course_rows) * lanes
+  // A ball that's rolling is always on the road.
+  claim if @ball.motion == :rolling { 0 <= @ball.across < lanes * tile_size }
+  claim @ball.is_within_reach(@ticks)
 
 pub fn Race.new(seed: Seed) -> Race {
   claim result.road.seed == seed and result.road.is_freshly_drawn(0)
   claim every tile in result.road.tiles { not tile.is_touched }
+  claim result.bends == bends.lay_out(seed, course_rows)
+  claim result.ball == Ball {} and result.ticks == 0
 
   var road = Road(seed)
   road.extend_to(rows_in_sight(Ball {}))
@@ -92,6 +97,20 @@ pub fn Race.step(edit self, steer: Steer) {
   } else {
     @road.urn.beads == old @road.urn.beads
   }
+
+  // The ball moves by the steer that's held, the color under it and the bend in its own row.
+  spec was = old @ball
+  spec under = was.along / tile_size * lanes + was.across / tile_size
+  claim if is_on {
+    @ball == was.advanced(
+      steer,
+      if was.motion == :rolling { some(old @road.tiles[under].color) } else { none },
+      old @bends[was.along / tile_size],
+    )
+  }
+
+  claim @bends == old @bends
+  claim never panics
 
   if @ending() is not none { return }
   surface = @surface()
