@@ -33,6 +33,7 @@ pub fn Race.new(seed: Seed) -> Race {
   claim every tile in result.road.tiles { not tile.is_touched }
   claim result.bends == bends.lay_out(seed, course_rows)
   claim result.ball == Ball {} and result.ticks == 0
+  claim never panics
 
   var road = Road(seed)
   road.extend_to(rows_in_sight(Ball {}))
@@ -44,8 +45,8 @@ fn rows_in_sight(ball: Ball) -> Size { min(ball.row() + 1 + sight_rows, course_r
 // This is none while the race is still on.
 pub fn Race.ending(self) -> Ending? {
   // Nobody finishes with a color over the limit, and nobody who keeps under it is taken over.
-  claim (result is some(:taken_over(_))) == any color: Color { has_taken_over(@road.urn, color) }
-  claim if result is some(:taken_over(color)) { has_taken_over(@road.urn, color) }
+  claim (result is some(:taken_over(_))) == any color: Color { outnumbers_rest(@road.urn, color) }
+  claim if result is some(:taken_over(color)) { outnumbers_rest(@road.urn, color) }
   claim if result is some(:finished) { @ball.row() >= course_rows }
   claim if result is some(:sunset) { @ticks == ticks_allowed and @ball.row() < course_rows }
   claim if result is some(:finished) {
@@ -61,6 +62,12 @@ pub fn Race.ending(self) -> Ending? {
   if @ball.row() >= course_rows { return :finished }
   if @ticks >= ticks_allowed { return :sunset }
   none
+}
+
+// The rule of a takeover, for claims. It's kept apart from the code's test below, so that a slip in
+// one can't change both.
+spec fn outnumbers_rest(urn: Urn, color: Color) -> Bool {
+  urn.beads.count(bead => bead.color == color) > urn.beads.count(bead => bead.color != color)
 }
 
 // A color takes over once it has more than half of the beads.

@@ -35,3 +35,33 @@ test "the seed decides the tiles" {
   expect road_with(7, 50).tiles == road_with(7, 50).tiles
   expect road_with(7, 50).tiles != road_with(8, 50).tiles
 }
+
+// Pearson's measure of how far some counts are from all being equal. If they only differ by chance,
+// it's close to their number, with a standard deviation of the square root of twice that.
+fn expect_even(counts: [Int]) {
+  (cells, mean) = (F64(counts.size), F64(counts.sum()) / F64(counts.size))
+  measure = counts.sum(count => (F64(count) - mean).powi(2) / mean)
+  expect counts.all(count => count > 0) and measure < cells + 4.0 * (2.0 * cells).sqrt()
+}
+
+test "every bead is picked as often as any other, from the first urn to a full one" {
+  beads = each(12, 13, 64, 257, 400)
+  var picks = List.filled(beads, 0)
+  for seed in 1..=40 {
+    for tile in 0..1200 { picks[pick(seed, tile, beads)] += 1 }
+  }
+
+  expect_even(picks)
+}
+
+test "a tile's pick says nothing of the next tile's, the next row's or the next road's" {
+  (roads_on, tiles_on) = each((0, 1), (0, 5), (1, 0), (1, -1))
+  var pairs = List.filled(12 * 12, 0)
+  for seed in 1..=20 {
+    for tile in 1..1200 {
+      pairs[12 * pick(seed, tile, 12) + pick(seed + roads_on, tile + tiles_on, 12)] += 1
+    }
+  }
+
+  expect_even(pairs)
+}

@@ -31,10 +31,18 @@ pub fn Urn.add(edit self, bead: Bead) {
   @beads.push(bead)
 }
 
-pub fn Urn.count(self, color: Color) -> Size { @beads.count(bead => bead.color == color) }
+pub fn Urn.count(self, color: Color) -> Size {
+  claim result == @beads.filter(bead => bead.color == color).size
+
+  @beads.count(bead => bead.color == color)
+}
 
 // The chance of drawing this color, to the nearest percent.
-pub fn Urn.percent(self, color: Color) -> Int { percent_of(@count(color), @beads.size) }
+pub fn Urn.percent(self, color: Color) -> Int {
+  claim 2 * (result * @beads.size - 100 * @count(color)).abs() <= @beads.size
+
+  percent_of(@count(color), @beads.size)
+}
 
 // The color with the most beads. In a tie, it's the first of them.
 pub fn Urn.leader(self) -> Color {
