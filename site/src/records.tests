@@ -36,3 +36,11 @@ test "saved driving that doesn't finish is ignored, and can be beaten" {
   records.note(attempt(0))
   expect records.best(7) == attempt(0)
 }
+
+test "a finish is saved as the first version saved it, and beside the other roads' bests" {
+  var records = Records {}
+  records.drivings["70"] = "lsr"
+  records.note(attempt(0))
+  expect json.encode(records).starts_with(`{"drivings":{"70":"lsr","7":"`)
+  expect records.drivings.get("7") == attempt(0).driving.map(steer => steer.name[..1]).join("")
+}

@@ -8,7 +8,7 @@ import ./road { Seed }
 pub type Run { pub readonly seed: Seed, pub readonly driving: List<Steer>, pub readonly race: Race }
   claim identical(@race, race_after(@seed, @driving))
 
-spec fn race_after(seed: Seed, driving: [Steer]) -> Race {
+pub spec fn race_after(seed: Seed, driving: [Steer]) -> Race {
   last = driving.last() else return Race(seed)
   stepped(race_after(seed, driving[..driving.size - 1]), last)
 }
