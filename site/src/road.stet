@@ -109,6 +109,27 @@ pub proof fn odds_match_counts(urn: Urn, color: Color) {
   claim range_list(0, urn.beads.size).count(at => urn.beads[at].color == color) == urn.count(color)
 }
 
+// Whichever of the first `count` tiles are asked about, the urn has as many beads from them as
+// there are touched ones among them.
+pub proof fn beads_match_touches(road: Road, count: Size, is_asked: fn(Int) -> Bool) {
+  require count <= road.tiles.size
+  claim road.urn.beads.count(bead => bead.tile is some(tile) and tile < count and is_asked(tile))
+    == range_list(0, count).count(tile => road.tiles[tile].is_touched and is_asked(tile))
+
+  if count > 0 {
+    beads_match_touches(road, count - 1, is_asked)
+    prove road.urn.beads.count(bead => bead.tile is some(tile) and tile < count and is_asked(tile))
+      == road.urn.beads.count(
+        bead => bead.tile is some(tile) and tile < count - 1 and is_asked(tile)
+      )
+        + if is_asked(count - 1) {
+          road.urn.beads.count(bead => bead.tile == some(count - 1))
+        } else {
+          0
+        }
+  }
+}
+
 // Drops a bead of the tile's color into the urn, unless this tile has already done so.
 pub fn Road.touch(edit self, number: Size) {
   require number < @tiles.size
