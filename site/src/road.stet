@@ -19,6 +19,10 @@ pub type Road { pub readonly seed: Seed, pub readonly urn: Urn, pub readonly til
     @urn.count(color)
       == starting_beads_per_color + @tiles.count(tile => tile.is_touched and tile.color == color)
   }
+  claim @urn.beads.count(bead => bead.tile is none) == starting_beads
+  claim every color: Color {
+    @urn.beads.count(bead => bead.tile is none and bead.color == color) == starting_beads_per_color
+  }
   // Each tile has the color of the bead that was drawn for it.
   claim every tile in @tiles {
     tile.bead < @urn.beads.size and @urn.beads[tile.bead].color == tile.color

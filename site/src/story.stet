@@ -1,7 +1,7 @@
 // What the closing chart shows: how the odds moved, and which tiles each stretch of driving led to.
 import ./color { Color }
 import ./road { Road, beads_match_touches, lanes }
-import ./urn { Bead, percent_of }
+import ./urn { Bead, percent_of, starting_beads, starting_beads_per_color }
 
 pub const rows_per_stretch = 20
 
@@ -62,11 +62,14 @@ pub fn descendants(road: Road, stretch: Stretch) -> List<Bool> {
   found
 }
 
-// How many tiles of a color were touched in some rows. This reads the tiles, and not the urn.
+// How many of the touched tiles pass a test, which is given their numbers. Claims count by this,
+// since it reads the tiles, where the code reads the urn.
+spec fn touched(road: Road, is_asked: fn(Int) -> Bool) -> Int {
+  range_list(0, road.tiles.size).count(i => road.tiles[i].is_touched and is_asked(i))
+}
+
 spec fn touched_in(road: Road, from: Int, to: Int, color: Color) -> Int {
-  range_list(0, road.tiles.size).count(
-    i => from <= i / lanes < to and road.tiles[i].is_touched and road.tiles[i].color == color
-  )
+  touched(road, i => from <= i / lanes < to and road.tiles.get(i)?.color == color)
 }
 
 // The beads that were dropped in a stretch, and how much of the road descends from them.
@@ -99,21 +102,82 @@ pub fn legacy(road: Road, stretch: Stretch) -> Legacy {
 // One color's part of the urn, and the part of the urn that's both that color and from the stretch.
 pub data Share { whole: F64, traced: F64 }
 
+// A color's share once the tiles before `row` have dropped their beads, and no others have.
+spec fn share_before(
+  road: Road,
+  color: Color,
+  stretch: Stretch,
+  descends: [Bool],
+  row: Int,
+) -> Share {
+  beads = starting_beads + touched(road, i => i / lanes < row)
+  own = starting_beads_per_color + touched_in(road, 0, row, color)
+  traced = touched(
+    road,
+    i => i / lanes < row
+      and road.tiles.get(i)?.color == color
+      and (stretch.from <= i / lanes < stretch.to or descends.get(i) == true),
+  )
+  Share { whole: F64(own) / F64(beads), traced: F64(traced) / F64(beads) }
+}
+
 // This color's share as the ball came to each row, from the start line to the end of the last row
 // that it touched.
 pub fn history(road: Road, color: Color, stretch: Stretch) -> List<Share> {
+  claim stretches(road).last()?.to == result.size - 1
+  claim every row, share in result {
+    identical(share, share_before(road, color, stretch, descendants(road, stretch), row))
+  }
+
+  // No ribbon vanishes or overflows the chart, and its bright core stays inside it.
+  claim every share in result {
+    0.0 < share.whole <= 1.0 and 0.0 <= share.traced <= share.whole
+  }
+
   traced_tiles = descendants(road, stretch)
   rows = stretches(road).last()?.to else panic("a road always has a stretch")
-  List.filled_by(rows + 1, row => {
-    beads = road.urn.beads.filter(
-      bead => bead.tile is none or (bead.tile is some(tile) and tile / lanes < row)
+  List.filled_by(rows + 1, row => share_at(road, color, stretch, traced_tiles, row))
+}
+
+fn share_at(road: Road, color: Color, stretch: Stretch, traced_tiles: [Bool], row: Size) -> Share {
+  claim identical(result, share_before(road, color, stretch, traced_tiles, row))
+  claim 0.0 < result.whole <= 1.0 and 0.0 <= result.traced <= result.whole
+
+  beads = road.urn.beads.filter(
+    bead => bead.tile is none or (bead.tile is some(tile) and tile / lanes < row)
+  )
+  own = beads.filter(bead => bead.color == color)
+  traced = own.count(bead => stretch.led_to(bead, traced_tiles))
+  proof {
+    n = road.tiles.size
+    beads_match_touches(road, n, i => i / lanes < row)
+    beads_match_touches(road, n, i => 0 <= i / lanes < row and road.tiles.get(i)?.color == color)
+    beads_match_touches(
+      road,
+      n,
+      i => i / lanes < row
+        and road.tiles.get(i)?.color == color
+        and (stretch.from <= i / lanes < stretch.to or traced_tiles.get(i) == true),
     )
-    own = beads.filter(bead => bead.color == color)
-    Share {
-      whole: F64(own.size) / F64(beads.size),
-      traced: F64(own.count(bead => stretch.led_to(bead, traced_tiles))) / F64(beads.size),
-    }
-  })
+  }
+
+  prove beads.size
+    == road.urn.beads.count(bead => bead.tile is none)
+      + road.urn.beads.count(bead => bead.tile is some(tile) and tile / lanes < row)
+  prove beads.size == starting_beads + touched(road, i => i / lanes < row)
+  prove own.size
+    == road.urn.beads.count(bead => bead.tile is none and bead.color == color)
+      + road.urn.beads.count(
+        bead => bead.tile is some(tile) and tile / lanes < row and bead.color == color
+      )
+  prove own.size == starting_beads_per_color + touched_in(road, 0, row, color)
+  prove traced == touched(
+    road,
+    i => i / lanes < row
+      and road.tiles.get(i)?.color == color
+      and (stretch.from <= i / lanes < stretch.to or traced_tiles.get(i) == true),
+  )
+  Share { whole: F64(own.size) / F64(beads.size), traced: F64(traced) / F64(beads.size) }
 }
 
 proof fn dropped_beads_match(road: Road, stretch: Stretch, color: Color) {

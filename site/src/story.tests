@@ -1,6 +1,7 @@
 import ./pilot
 import ./race { Race }
 import ./road { Seed }
+import ./urn { Urn }
 
 fn driven_road(seed: Seed) -> Road {
   var race = Race(seed)
@@ -47,6 +48,27 @@ test "the history follows the urn row by row, and the last stretch stops with th
   expect shares.size == 23 and shares[0] == Share { whole: 0.25, traced: 0.0 }
   expect shares[1..22].all(share => share == Share { whole: 4.0 / 13.0, traced: 1.0 / 13.0 })
   expect shares[22] == Share { whole: 4.0 / 14.0, traced: 1.0 / 14.0 }
+}
+
+// The history is worked out from the finished road. This watches the urn while the race is run.
+test "each ribbon shows the odds that the gauges showed as the ball came to each row" {
+  var race = Race(each(1, 7)), seen = List<Urn>()
+  style = each(pilot.Style.careful, :greedy)
+  while race.ending() is none {
+    if race.ball.row() == seen.size { seen.push(race.road.urn) }
+    race.step(pilot.steer(race, style))
+  }
+
+  seen.push(race.road.urn)
+  for color in Color.all {
+    shares = history(race.road, color, Stretch { from: 20, to: 40 })
+    for row, share in shares {
+      expect share.whole == F64(seen[row].count(color)) / F64(seen[row].beads.size)
+    }
+
+    // The urn gains nothing in the rows that the ball hopped over at the end.
+    expect seen[shares.size - 1..].all(urn => urn == race.road.urn)
+  }
 }
 
 expect stretches(Road(7)) == [Stretch { from: 0, to: 1 }]
