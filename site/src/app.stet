@@ -3,13 +3,19 @@ import site
 import widgets/toasts
 import ./controls
 import ./game
+import ./ghost
 import ./picture/scene { Scene }
 import ./screens/hud
 import ./screens/pause { Pause }
 import ./screens/results { Results }
 import ./screens/title { Title }
+import ./sound
 
 const config = site.Config { base: "./" }
+
+// Bests are saved in one place, and only from the player's own race, never the computer's.
+claim never uses Storage.set except [ghost.note, sound.toggle]
+claim never uses ghost.note except [game.race_on]
 
 // A key that's let go in another window is never reported, so leaving lets go of them all.
 task pause_on_leaving {

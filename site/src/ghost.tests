@@ -36,6 +36,31 @@ test "a finish is timed, and is still the best after a reload" {
   expect not tab.has_text(css(".start"), "Your best")
 }
 
+// Roads 36 and 60 can both be finished with no steering, and 60 is the quicker.
+test "of two tabs that race at once, a first finish is kept and a slower one changes nothing" {
+  set_time_limit(300s)
+  var best = Run(36), records = Records {}
+  while best.race.ending() is none { best.step(pilot.steer(best.race, :careful)) }
+  records.note(best)
+  expect best.race.ending() == :finished and best.race.ticks < 2273
+
+  (slower, first) = (open_game(frame_rate: 4), open_game(frame_rate: 4))
+  slower.store(:local, "best-runs", json.encode(records))
+  for (tab, road) in [(slower, "36"), (first, "60")] {
+    tab.type("Road", road)
+    tab.click("Start the race")
+  }
+
+  wait(64s)
+  expect first.texts(css(".results h1")) == ["Finished in 56.00 s"]
+  expect slower.texts(css(".results h1")) == ["Finished in 56.82 s"]
+  expect slower.is_visible("Road 36. Your best is {wording.seconds(best.race.ticks)}.")
+
+  kept = json.decode<Records>(slower.stored(:local, "best-runs") else "")
+  expect kept.drivings.size == 2 and kept.best(36) == best
+  expect kept.drivings.get("60") == "s".repeat(2240)
+}
+
 test "the ghost drives the saved run, and drops nothing in the player's urn" {
   var best = Run(7), records = Records {}
   while best.race.ending() is none { best.step(pilot.steer(best.race, :careful)) }
