@@ -33,6 +33,15 @@ pub var seed: Seed = seeds.parse(router.query("road") else "") else seeds.of_the
 pub var run = Run(@seed)
 pub var tosses: List<Toss> = []
 
+// The road that's raced is the one that the address and a copied link name. A ghost is on that road
+// too, and keeps to the player's clock until it has finished.
+tested claim @run.seed == @seed
+tested claim if ghost.so_far is some(rival) {
+  rival.seed == @seed
+    and (rival.race.ticks == @run.race.ticks
+      or (rival.race.ticks < @run.race.ticks and rival.race.ending() == :finished))
+}
+
 // The ball as it was a tick ago, and the time that has passed since the latest tick.
 pub var ball_before = Ball {}
 var spare_ms = 0.0

@@ -85,3 +85,27 @@ test "the ghost drives the saved run, and drops nothing in the player's urn" {
   pixel = tab.color_at(css(".scene"), ground.x, ground.y - 0.2 * camera.lane_width(row))
   expect min(pixel.r, min(pixel.g, pixel.b)) > 120
 }
+
+// The tested claims in game.stet check the ghost after each of these steps.
+test "the ghost waits out a pause, starts over with the player, and stays on its own road" {
+  set_time_limit(120s)
+  var best = Run(7), records = Records {}
+  while best.race.ending() is none { best.step(pilot.steer(best.race, :careful)) }
+  records.note(best)
+
+  tab = open_game()
+  tab.store(:local, "best-runs", json.encode(records))
+  tab.click("Start the race")
+  for key in ["p", "p", "r", "p"] {
+    wait(2800ms)
+    tab.press(key)
+  }
+
+  expect tab.is_visible("59 s")
+  tab.click("Menu")
+  wait(500ms)
+  tab.type("Road", "8")
+  tab.click("Start the race")
+  wait(2800ms)
+  expect tab.is_visible("59 s")
+}

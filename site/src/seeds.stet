@@ -4,6 +4,8 @@ import ./road { Seed }
 
 pub fn parse(text: Str) -> Seed? { Seed.of(try text.trim().parse_digits(10)) }
 
+pub proof fn a_link_opens_its_road(seed: Seed) { claim parse("{seed}") == seed }
+
 // Everyone gets the same road on the same day in UTC, such as road 20270108.
 pub fn of_the_day(now: Moment) -> Seed {
   date = time.date(now)
