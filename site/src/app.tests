@@ -87,6 +87,17 @@ test "the frame rate has no effect on the race" {
   expect tab.texts(css(".gauge")) == gauges_for(model)
 }
 
+test "below four frames a second, the race slows down" {
+  tab = open_game(frame_rate: 2)
+  tab.click("Start the race")
+
+  // These 24 frames count for a quarter of a second each, of which the countdown takes 72 ticks.
+  wait(12s)
+  var model = Race(7)
+  for _ in 0..24 * 10 - 72 { model.step(:straight) }
+  expect tab.texts(css(".gauge")) == gauges_for(model) and tab.is_visible("56 s")
+}
+
 test "the computer drives behind the title, unless motion is to be reduced" {
   is_reduced = each(false, true)
   tab = open_game()

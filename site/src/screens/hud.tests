@@ -60,6 +60,36 @@ test "the gauges, the clock and the painted urn and tiles follow the race" {
   }
 }
 
+test "a touched tile is still painted in its own color, and only it has an outline" {
+  set_time_limit(120s)
+  tab = start_race()
+  var model = Race(7)
+
+  // Stop in the middle of a hop, when the ball and its trail don't hide the tile that it left.
+  drive_until(
+    tab,
+    edit model,
+    :careful,
+    race => race.ball.motion is :hopping(from) and race.ball.along / 10_000 == from / 10_000 + 1,
+  )
+  tab.click("Pause")
+  tab.resize(1280, 800)
+  wait(100ms)
+
+  camera = Camera(1280.0, 800.0, F64(model.ball.along) / 10_000.0, model.bends)
+  row = model.ball.row() - 1
+  tiles = model.road.tiles[row * 5..row * 5 + 5]
+  expect tiles.any(tile => tile.is_touched) and not tiles.all(tile => tile.is_touched)
+  for lane, tile in tiles {
+    inside = camera.point(F64(lane) + 0.1, F64(row) + 0.55)
+    expect color_shown(tab, ".scene", inside.x, inside.y) == tile.color
+
+    edge = camera.point(F64(lane) + 0.03, F64(row) + 0.55)
+    pixel = tab.color_at(css(".scene"), edge.x, edge.y)
+    expect (min(pixel.r, min(pixel.g, pixel.b)) > 200) == tile.is_touched
+  }
+}
+
 test "a driver who chases red is warned, and then taken over" {
   set_time_limit(120s)
   tab = start_race()
