@@ -36,6 +36,7 @@ pub var tosses: List<Toss> = []
 // The road that's raced is the one that the address and a copied link name. A ghost is on that road
 // too, and keeps to the player's clock until it has finished.
 tested claim @run.seed == @seed
+
 tested claim if ghost.so_far is some(rival) {
   rival.seed == @seed
     and (rival.race.ticks == @run.race.ticks

@@ -3,6 +3,8 @@ import ./color { Color }
 import ./road { Road, beads_match_touches, lanes }
 import ./urn { Bead, percent_of, starting_beads, starting_beads_per_color }
 
+part proofs/story
+
 pub const rows_per_stretch = 20
 
 // Some rows of the course, counted from 0. `to` is the first row that's left out.
@@ -78,18 +80,13 @@ pub data Legacy { beads: List<Color>, tiles: Int, percent: Int }
 pub fn legacy(road: Road, stretch: Stretch) -> Legacy {
   claim every color: Color {
     result.beads.count(bead => bead == color) == touched_in(road, stretch.from, stretch.to, color)
+  } by {
+    dropped_beads_match(road, stretch, color)
   }
 
   claim result.tiles == descendants(road, stretch).filter(descends => descends).size
   claim 2 * (result.percent * road.tiles.size - 100 * result.tiles).abs() <= road.tiles.size
   claim 0 <= result.percent <= 100
-
-  prove every color: Color {
-    road.urn.beads.count(bead => stretch.dropped(bead) and bead.color == color)
-      == touched_in(road, stretch.from, stretch.to, color)
-  } by {
-    dropped_beads_match(road, stretch, color)
-  }
 
   tiles = descendants(road, stretch).count(descends => descends)
   Legacy {
@@ -102,6 +99,22 @@ pub fn legacy(road: Road, stretch: Stretch) -> Legacy {
 // One color's part of the urn, and the part of the urn that's both that color and from the stretch.
 pub data Share { whole: F64, traced: F64 }
 
+// The touched tiles of a color before `row` that are in the stretch, or descend from it.
+spec fn traced_before(
+  road: Road,
+  color: Color,
+  stretch: Stretch,
+  descends: [Bool],
+  row: Int,
+) -> Int {
+  touched(
+    road,
+    i => i / lanes < row
+      and road.tiles.get(i)?.color == color
+      and (stretch.from <= i / lanes < stretch.to or descends.get(i) == true),
+  )
+}
+
 // A color's share once the tiles before `row` have dropped their beads, and no others have.
 spec fn share_before(
   road: Road,
@@ -112,12 +125,7 @@ spec fn share_before(
 ) -> Share {
   beads = starting_beads + touched(road, i => i / lanes < row)
   own = starting_beads_per_color + touched_in(road, 0, row, color)
-  traced = touched(
-    road,
-    i => i / lanes < row
-      and road.tiles.get(i)?.color == color
-      and (stretch.from <= i / lanes < stretch.to or descends.get(i) == true),
-  )
+  traced = traced_before(road, color, stretch, descends, row)
   Share { whole: F64(own) / F64(beads), traced: F64(traced) / F64(beads) }
 }
 
@@ -148,45 +156,6 @@ fn share_at(road: Road, color: Color, stretch: Stretch, traced_tiles: [Bool], ro
   )
   own = beads.filter(bead => bead.color == color)
   traced = own.count(bead => stretch.led_to(bead, traced_tiles))
-  proof {
-    n = road.tiles.size
-    beads_match_touches(road, n, i => i / lanes < row)
-    beads_match_touches(road, n, i => 0 <= i / lanes < row and road.tiles.get(i)?.color == color)
-    beads_match_touches(
-      road,
-      n,
-      i => i / lanes < row
-        and road.tiles.get(i)?.color == color
-        and (stretch.from <= i / lanes < stretch.to or traced_tiles.get(i) == true),
-    )
-  }
-
-  prove beads.size
-    == road.urn.beads.count(bead => bead.tile is none)
-      + road.urn.beads.count(bead => bead.tile is some(tile) and tile / lanes < row)
-  prove beads.size == starting_beads + touched(road, i => i / lanes < row)
-  prove own.size
-    == road.urn.beads.count(bead => bead.tile is none and bead.color == color)
-      + road.urn.beads.count(
-        bead => bead.tile is some(tile) and tile / lanes < row and bead.color == color
-      )
-  prove own.size == starting_beads_per_color + touched_in(road, 0, row, color)
-  prove traced == touched(
-    road,
-    i => i / lanes < row
-      and road.tiles.get(i)?.color == color
-      and (stretch.from <= i / lanes < stretch.to or traced_tiles.get(i) == true),
-  )
+  proof earlier_beads_match(road, color, stretch, traced_tiles, row)
   Share { whole: F64(own.size) / F64(beads.size), traced: F64(traced) / F64(beads.size) }
-}
-
-proof fn dropped_beads_match(road: Road, stretch: Stretch, color: Color) {
-  claim road.urn.beads.count(bead => stretch.dropped(bead) and bead.color == color)
-    == touched_in(road, stretch.from, stretch.to, color)
-
-  beads_match_touches(
-    road,
-    road.tiles.size,
-    i => stretch.from <= i / lanes < stretch.to and road.tiles.get(i)?.color == color,
-  )
 }
