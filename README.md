@@ -36,29 +36,60 @@ These are proved, for every seed and all driving:
 
 - **Each tile touched adds exactly one bead, once.** The urn always holds three beads of each color,
   and one more of a tile's color for each tile that's been touched. Each tick touches the tile under
-  the center of the rolling ball, and no other.
+  the center of the rolling ball, and no other. A bead that's in the urn never changes or leaves.
 - **New tiles are drawn with the urn's current odds.** A tile takes the color of a bead that's picked
-  from the urn as it is in that tick, and as many picks give a color as the urn has beads of it. That
-  each pick is equally likely is up to Stet's generator, and is only tested.
-- **Tiles never change.** Once laid, a tile stays and keeps its color. It only gains an outline when
-  it's touched. The road is always laid 12 rows ahead of the ball, or to the finish, and no further.
-- **The same seed and driving give the same road,** and the same whole race. Driving means the steer
-  that's held in each tick, of which there are 40 a second.
+  from the urn as it is in that tick, and as many picks give a color as the urn has beads of it. A
+  color's percentage is that share, to the nearest whole number. That each pick is equally likely is
+  only tested.
+- **Tiles never change.** Once laid, a tile stays, and keeps its color and the bead that it came from.
+  The road is always laid 12 rows ahead of the ball, or to the finish, and no further.
+- **The same seed and driving give the same road,** and the same whole race, within one version of
+  the game. Driving means the steer that's held in each tick, of which there are 40 a second.
+- **The ball moves by the steer that's held, the color under it and its row's bend.** In each tick:
+  - Unless it's falling, it moves forward, and ends up further left or right if it's steered that way.
+  - A bend never pulls it inward. No color leaves it faster than red does, and on a straight, none
+    grips more than green or less than blue.
+  - Yellow starts a hop that's two rows long. Otherwise it falls exactly when it's down and off the
+    road, and is then put back in the middle of the same row, at a standstill.
+
+  How strong these effects are, and how the bends are laid out, is only tested.
 - **A race ends in a takeover exactly when a color has more than half of the beads.** Otherwise it's
-  only finished past the last row, and only lost when the time is up.
+  finished once the ball is past the last row, or else lost when the time is up. Nothing in a race
+  changes after that, and neither starting one nor running a tick of it can panic.
+- **A best never gets worse.** A run is kept exactly when it's the first finish on its road or a
+  faster one, and it reads back as the same race. Other roads' bests are left alone. Saved text only
+  counts if it really reaches the finish. The proof stops short of the browser's storage.
 - **The chart's family tree is right.** A tile is marked as descending from some rows exactly when
   its bead was dropped in them, or by a tile that descends from them.
+- **So are its sums.** Its stretches run 20 rows at a time, up to the last row that was touched. For
+  each, it counts the tiles of each color that were touched there, and the tiles that descend from
+  it, with their percentage of the road that was laid. At each row, a ribbon's share is its color's
+  part of the urn from the rows before. Its bright core is the part of that which comes from the
+  stretch. Turning those into words and pixels is only tested.
+- **A road's number reads back as the same road.** Putting it in the address is only tested.
+
+The compiler also checks that only the player's race can save a best, and not the one behind the
+title. The proofs rely on Stet's own claims about its libraries, and on its model of pages.
 
 These are only tested:
 
-- How each color handles, falling, and the bends.
+- **A road stays the same from one version to the next,** which shared links and saved ghosts rely
+  on. published.tests pins seven whole races, one of them from a saved best that the page also
+  replays, and the bends of roads 1 to 2000. So a change to the handling, the bends, the draws or the
+  course's length fails there, and would cost people their bests. Roads use only those calls of
+  Stet's generator that it promises to keep the same.
+- That picks are even, for urns of 12 to 400 beads, and unrelated to their neighbors'.
 - The balance. On roads 1 to 20, a computer driver that always takes red nearly always loses to it,
   one that swerves in time nearly always finishes, and one that never steers hardly ever does. Nothing
   shows that every road can be finished, and no person has tried the difficulty.
 - What's shown. Page tests drive races, and read back the gauges, the clock, the painted tiles and
-  beads, the ghost, and the chart's figures and pixels.
-- Keys, touch, pausing, saved bests, and that the frame rate has no effect on a race. Below four
-  frames a second, the race slows down.
+  beads, a touched tile's outline, the ghost, and the chart's figures and some of its pixels.
+- That the race and its ghost are on the chosen road, and that the ghost keeps to the player's clock.
+  Page tests check that after every event.
+- Keys, touch, pausing, and that the frame rate has no effect on a race. Below four frames a second,
+  the race slows down.
+- Saving bests in the browser, including from two tabs that race at once. A browser has no lock on
+  that storage, so if both finish within a few milliseconds, one finish may be lost.
 
 No test listens to the sound or looks at the scenery.
 
@@ -70,6 +101,8 @@ It's all in site/src.
 |-|-|
 | color, urn, road, bends, ball, race, run | The rules and their claims, with no vars or views |
 | story, records, wording, seeds, pilot | The chart's sums, best runs, sentences, road numbers and the computer driver |
+| proofs/ | Lemmas for the chart's claims |
+| published.tests, golden/ | Races as they were first published |
 | game, controls, ghost, sound | The page's state |
 | picture/ | What's painted on the canvases |
 | app, screens/ | The markup |
