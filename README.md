@@ -85,7 +85,7 @@ These are only tested:
 - What's shown. Page tests drive races, and read back the gauges, the clock, the painted tiles and
   beads, a touched tile's outline, the ghost, and the chart's figures and some of its pixels.
 - That the race and its ghost are on the chosen road, and that the ghost keeps to the player's clock.
-  Page tests check that after every event.
+  Those are tested claims, which the page tests check as they run.
 - Keys, touch, pausing, and that the frame rate has no effect on a race. Below four frames a second,
   the race slows down.
 - Saving bests in the browser, including from two tabs that race at once. A browser has no lock on
