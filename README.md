@@ -100,10 +100,10 @@ It's all in site/src.
 | Files | What they hold |
 |-|-|
 | color, urn, road, bends, ball, race, run | The rules and their claims, with no vars or views |
-| story, records, wording, seeds, pilot | The chart's sums, best runs, sentences, road numbers and the computer driver |
+| story, records, wording, seeds, keys, pilot | The chart's sums, best runs, sentences, road numbers, what keys ask for and the computer driver |
 | proofs/ | Lemmas for the chart's claims |
 | published.tests, golden/ | Races as they were first published |
-| game, controls, ghost, sound | The page's state |
+| game, controls, keyboard, ghost, sound | The page's state, and what a key does to it |
 | picture/ | What's painted on the canvases |
 | app, screens/ | The markup |
 

@@ -4,6 +4,7 @@ import widgets/toasts
 import ./controls
 import ./game
 import ./ghost
+import ./keyboard
 import ./picture/scene { Scene }
 import ./screens/hud
 import ./screens/pause { Pause }
@@ -26,24 +27,11 @@ task pause_on_leaving {
   }
 }
 
-fn press_key(event: KeyEvent) {
-  if event.ctrl or event.meta or event.alt or game.phase == :title { return }
-  if game.is_under_way and controls.press_key(event.code) { event.prevent_default() }
-  if event.repeat { return }
-  match event.code {
-    "KeyP" | "Escape" => game.pause()
-    "KeyR" => game.start()
-    else => return
-  }
-
-  event.prevent_default()
-}
-
 view Page() {
   <main
     class="dark"
     class.at-title={game.phase == :title}
-    on.keydown={press_key(event)}
+    on.keydown={keyboard.press(event)}
     on.keyup={controls.release_key(event.code)}
   >
     <div class="stage" hidden={game.phase == :results}>

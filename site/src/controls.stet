@@ -9,16 +9,7 @@ var holds: List<Hold> = []
 
 pub live steer = @holds.last()?.steer else :straight
 
-// Returns false if it isn't a key that steers.
-pub fn press_key(code: Str) -> Bool {
-  match code {
-    "ArrowLeft" | "KeyA" => hold(:keyboard(code), :left)
-    "ArrowRight" | "KeyD" => hold(:keyboard(code), :right)
-    else => return false
-  }
-
-  true
-}
+pub fn press_key(code: Str, toward: Steer) { hold(:keyboard(code), toward) }
 
 pub fn release_key(code: Str) { release(:keyboard(code)) }
 

@@ -1,19 +1,14 @@
 import widgets/dialog
 import ../game
+import ../keyboard
 
-// Keys that are pressed in a dialog don't reach the page.
-fn press_key(event: KeyEvent) {
-  if event.repeat or event.ctrl or event.meta or event.alt { return }
-  if event.code == "KeyP" { game.count_down() }
-  if event.code == "KeyR" { game.start() }
-}
-
+// Keys that are pressed in a dialog don't reach the page, so it passes them on itself.
 pub view Pause() {
   <dialog.Dialog
     class="pause"
     aria-label="Paused"
     on.close={game.count_down()}
-    on.keydown={press_key(event)}
+    on.keydown={keyboard.press(event)}
   >
     <div class="stack">
       <h2>"Paused"</h2>
