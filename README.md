@@ -14,7 +14,8 @@ It's written in Stet, whose pages are experimental. It has been tried only in Ch
 ## How to play
 
 Steer with ← → or A and D, or hold the left or right half of the screen. P or Escape pauses, and R
-starts over.
+starts over. Keys go by their letters on any layout, and the two in QWERTY's places for A and D steer
+too.
 
 - **Red** is fast. **Green** grips, and is slow. **Blue** is slippery. **Yellow** bounces you over
   the next row, and you touch nothing in the air.

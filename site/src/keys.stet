@@ -6,11 +6,20 @@ pub type Command = steer(Steer) | pause | restart
 // A key that's pressed with Ctrl, Alt or Command is left to the browser.
 pub fn command_for(event: KeyEvent) -> Command? {
   if event.ctrl or event.meta or event.alt { return none }
-  match event.code {
-    "ArrowLeft" | "KeyA" => :steer(:left)
-    "ArrowRight" | "KeyD" => :steer(:right)
-    "KeyP" | "Escape" => :pause
-    "KeyR" => :restart
+  if command_named(event.key) is some(command) { return command }
+
+  // A and D are chosen for where they are, so their places steer on any layout. Those of P and R
+  // only count in an alphabet that lacks them.
+  command = try command_named(try event.code.strip_prefix("Key"))
+  if command is :steer(_) or not event.key.is_ascii() { command } else { none }
+}
+
+fn command_named(key: Str) -> Command? {
+  match key.lower_ascii() {
+    "arrowleft" | "a" => :steer(:left)
+    "arrowright" | "d" => :steer(:right)
+    "escape" | "p" => :pause
+    "r" => :restart
     else => none
   }
 }
