@@ -1,5 +1,5 @@
-import test_tabs
-import ./helpers { start_race }
+import test_tabs { BrowserTab, css, wait }
+import ./helpers { open_game, start_race }
 
 with test_tabs
 
@@ -9,4 +9,34 @@ test "Escape leaves the race paused, however long it's held" {
   tab.key_repeat("escape")
   tab.key_up("escape")
   expect tab.is_visible("Paused")
+}
+
+// The headings and figures that say which screen is showing, and how far its race has got.
+fn stage_of(tab: BrowserTab) -> List<Text> { tab.texts(css("h1, h2, .count, .clock b")) }
+
+fn tab_showing(screen: Str) -> BrowserTab {
+  tab = if screen == "title" { open_game() } else { start_race() }
+  if screen == "pause" { tab.press("p") }
+  tab
+}
+
+test "a key that's held does what one press does, whichever button has the focus" {
+  set_time_limit(180s)
+  (screen, button) = each(
+    ("title", "Start the race"),
+    ("race", "Pause"),
+    ("pause", "Resume"),
+    ("pause", "Start over"),
+    ("pause", "Menu"),
+  )
+  key = each("escape", "enter", "p", "r")
+  tab = tab_showing(screen)
+  tab.focus(button)
+  tab.key_down(key)
+  wait(700ms)
+  after_one_press = stage_of(tab)
+  for _ in 0..2 {
+    tab.key_repeat(key)
+    expect stage_of(tab) == after_one_press
+  }
 }
