@@ -9,7 +9,8 @@ pub fn press(event: KeyEvent) {
   match command {
     :steer(toward) if game.is_under_way => controls.press_key(event.code, toward)
     :steer(_) => return
-    _ if event.repeat => return
+    // A repeat is kept from the browser too, which would close the pause dialog for Escape.
+    _ if event.repeat => {}
     :pause if game.phase == :paused => game.count_down()
     :pause => game.pause()
     :restart => game.start()
