@@ -40,3 +40,12 @@ test "a key that's held does what one press does, whichever button has the focus
     expect stage_of(tab) == after_one_press
   }
 }
+
+test "an arrow that's put down during a pause steers when the race goes on" {
+  tab = start_race()
+  tab.press("p")
+  tab.key_down("left")
+  tab.press("p")
+  wait(1800ms)
+  expect tab.count(css(".pads .held:first-child")) == 1
+}
