@@ -49,3 +49,53 @@ test "an arrow that's put down during a pause steers when the race goes on" {
   wait(1800ms)
   expect tab.count(css(".pads .held:first-child")) == 1
 }
+
+type Arrow = left | right | a | d
+type Step = toggle(Arrow) | enter | pause_or_resume | restart | menu | pass_time
+type Steps = List<Step> where it.size <= 12
+
+// The pads show how the ball is being steered. `down` has the keys in the order they were pressed.
+fn expect_pads(tab: BrowserTab, down: [Arrow]) {
+  newest = down.last()
+  expect tab.count(css(".pads .held:first-child")) == Int(newest is some(:left | :a))
+  expect tab.count(css(".pads .held:last-child")) == Int(newest is some(:right | :d))
+}
+
+test "the newest key that's down steers, on whichever screen it went down or up" (steps: Steps) {
+  set_time_limit(180s)
+  tab = open_game(frame_rate: 4)
+  var down = List<Arrow>()
+  for step in steps {
+    match step {
+      :toggle(key) if down.has(key) => {
+        tab.key_up(key.name)
+        down.retain(other => other != key)
+      }
+      :toggle(key) => {
+        tab.key_down(key.name)
+        down.push(key)
+      }
+      :enter => tab.press("enter")
+      :pause_or_resume => tab.press("p")
+      :restart => tab.press("r")
+      :menu => if tab.is_visible("Paused") { tab.click("Menu") }
+      :pass_time => wait(2s)
+    }
+
+    if tab.is_visible("Pause") { expect_pads(tab, down) }
+  }
+
+  if not tab.is_visible("Pause") { tab.press("enter") }
+  expect_pads(tab, down)
+}
+
+test "a key that's still down at the results steers the next race" {
+  set_time_limit(180s)
+  tab = open_game(frame_rate: 4)
+  tab.click("Start the race")
+  tab.key_down("left")
+  wait(64s)
+  expect tab.is_visible("The sun went down")
+  tab.press("r")
+  expect_pads(tab, [:left])
+}
