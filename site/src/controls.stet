@@ -25,6 +25,8 @@ pub fn move_pointer(event: PointerEvent) {
 
 pub fn release_pointer(event: PointerEvent) { release(:pointer(event.id)) }
 
+pub fn release_pointers() { @holds.retain(held => held.source is :keyboard(_)) }
+
 pub fn release_all() { @holds = [] }
 
 fn side_of(event: PointerEvent) -> Steer {

@@ -93,7 +93,7 @@ pub fn show_title() {
 
 // The stage is hidden now, so it may never hear of a finger that's lifted from it.
 fn show_results() {
-  controls.release_all()
+  controls.release_pointers()
   @phase = :results
 }
 

@@ -4,11 +4,16 @@ import ./game
 import ./keys
 
 pub fn press(event: KeyEvent) {
-  if game.phase == :title { return }
+  if event.in_text_field { return }
   command = keys.command_for(event) else return
   match command {
-    :steer(toward) if game.is_under_way => controls.press_key(event.code, toward)
-    :steer(_) => return
+    // A key that goes down on another screen may still be down when the race gets under way.
+    :steer(toward) => {
+      controls.press_key(event.code, toward)
+      if not game.is_under_way { return }
+    }
+    _ if game.phase == :title => return
+
     // A repeat is kept from the browser too, which would close the pause dialog for Escape.
     _ if event.repeat => {}
     :pause if game.phase == :paused => game.count_down()
