@@ -1,3 +1,4 @@
+import random
 import test_tabs { BrowserTab, css, wait }
 import ./helpers { open_game, start_race }
 
@@ -51,8 +52,7 @@ test "an arrow that's put down during a pause steers when the race goes on" {
 }
 
 type Arrow = left | right | a | d
-type Step = toggle(Arrow) | enter | pause_or_resume | restart | menu | pass_time
-type Steps = List<Step> where it.size <= 12
+type Step = toggle | enter | pause_or_resume | restart | menu | pass_time
 
 // The pads show how the ball is being steered. `down` has the keys in the order they were pressed.
 fn expect_pads(tab: BrowserTab, down: [Arrow]) {
@@ -61,17 +61,19 @@ fn expect_pads(tab: BrowserTab, down: [Arrow]) {
   expect tab.count(css(".pads .held:last-child")) == Int(newest is some(:right | :d))
 }
 
-test "the newest key that's down steers, on whichever screen it went down or up" (steps: Steps) {
+// Opening a page takes most of the time, so this takes a few long walks and not many short ones.
+test "the newest key that's down steers, on whichever screen it went down or up" {
   set_time_limit(180s)
+  var generator = random.new(each(1..=4)), down = List<Arrow>()
   tab = open_game(frame_rate: 4)
-  var down = List<Arrow>()
-  for step in steps {
-    match step {
-      :toggle(key) if down.has(key) => {
+  for _ in 0..120 {
+    key = Arrow.all[generator.below(Arrow.all.size)]
+    match Step.all[generator.below(Step.all.size)] {
+      :toggle if down.has(key) => {
         tab.key_up(key.name)
         down.retain(other => other != key)
       }
-      :toggle(key) => {
+      :toggle => {
         tab.key_down(key.name)
         down.push(key)
       }
@@ -87,6 +89,13 @@ test "the newest key that's down steers, on whichever screen it went down or up"
 
   if not tab.is_visible("Pause") { tab.press("enter") }
   expect_pads(tab, down)
+}
+
+test "a key that's already down at the title steers" {
+  tab = open_game()
+  tab.key_down("a")
+  tab.press("enter")
+  expect_pads(tab, [:a])
 }
 
 test "a key that's still down at the results steers the next race" {
