@@ -109,3 +109,29 @@ test "the ghost waits out a pause, starts over with the player, and stays on its
   wait(2800ms)
   expect tab.is_visible("59 s")
 }
+
+fn saved_text(attempt: Run) -> Text {
+  var records = Records {}
+  records.note(attempt)
+  json.encode(records)
+}
+
+fn careful_run(seed: Seed) -> Run {
+  var attempt = Run(seed)
+  while attempt.race.ending() is none { attempt.step(pilot.steer(attempt.race, :careful)) }
+  attempt
+}
+
+test "a finish isn't called the first if another tab saved a faster one during a pause" {
+  set_time_limit(180s)
+  best = careful_run(36)
+  tab = open_game(frame_rate: 4)
+  tab.type("Road", "36")
+  tab.click("Start the race")
+  tab.press("p")
+  tab.store(:local, "best-runs", saved_text(best))
+  tab.press("p")
+  wait(64s)
+  expect tab.texts(css(".results .hint"))
+    == ["Road 36. Your best is {wording.seconds(best.race.ticks)}."]
+}
