@@ -1,5 +1,6 @@
 import json
 import test_tabs { css, wait }
+import ./ball { Steer }
 import ./helpers { gauges_for, open_game }
 import ./picture/camera { Camera }
 import ./pilot
@@ -134,4 +135,29 @@ test "a finish isn't called the first if another tab saved a faster one during a
   wait(64s)
   expect tab.texts(css(".results .hint"))
     == ["Road 36. Your best is {wording.seconds(best.race.ticks)}."]
+}
+
+// With no steering, road 36 takes 56.82 s. This swerve makes it 57.07 s.
+fn slow_run() -> Run {
+  steers = List.filled_by(2283, tick => if 1930 <= tick < 1942 { Steer.left } else { :straight })
+  run.replayed(36, steers)
+}
+
+test "the results go by the best that's saved when the race ends, whatever it began with" {
+  set_time_limit(300s)
+  (at_start, at_end, road, said) = each<(Run?, Run?, Int, Text)>(
+    (none, some(slow_run()), 36, "A new best, by 0.25 s!"),
+    (some(slow_run()), some(careful_run(36)), 36, "Your best is 48.50 s."),
+    (some(careful_run(36)), none, 36, "Your first finish here. Next time, you race its ghost."),
+    (none, some(careful_run(7)), 7, "Your best is {wording.seconds(careful_run(7).race.ticks)}."),
+  )
+  tab = open_game(frame_rate: 4)
+  tab.store(:local, "best-runs", at_start.map(saved_text))
+  tab.type("Road", "{road}")
+  tab.click("Start the race")
+
+  // A tab that the browser has frozen doesn't even hear of the change.
+  tab.store(:local, "best-runs", at_end.map(saved_text), is_heard: false)
+  wait(64s)
+  expect tab.texts(css(".results .hint")) == ["Road {road}. {said}"]
 }
