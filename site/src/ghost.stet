@@ -8,8 +8,11 @@ import ./run { Run }
 
 live saved = storage.slot("best-runs", Records {})
 
-// The run to beat, as it was when this race began.
-pub var rival: Run? = none
+// The best time on this road as the latest race ended, before that race was counted.
+pub var ticks_to_beat: Int? = none
+
+// The best run as it was when this race began. Another tab may have beaten it since.
+var rival: Run? = none
 
 // That run as far as the ghost has got, and its ball a tick ago.
 pub var so_far: Run? = none
@@ -18,6 +21,8 @@ pub var ball_before = Ball {}
 pub fn best_ticks(seed: Seed) -> Int? { Int((try @saved.value.best(seed)).race.ticks) }
 
 pub fn note(attempt: Run) {
+  @saved.read_again()
+  @ticks_to_beat = best_ticks(attempt.seed)
   if attempt.race.ending() == :finished { @saved.change(it => it.note(attempt)) }
 }
 

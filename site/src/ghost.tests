@@ -161,3 +161,19 @@ test "the results go by the best that's saved when the race ends, whatever it be
   wait(64s)
   expect tab.texts(css(".results .hint")) == ["Road {road}. {said}"]
 }
+
+test "with no room to save it, a best still lasts until the page is closed" {
+  set_time_limit(300s)
+  tab = open_game(frame_rate: 4)
+  tab.set_storage_full(true)
+  tab.type("Road", "36")
+  tab.click("Start the race")
+  wait(64s)
+  expect tab.is_visible("Your changes couldn't be saved on this device.")
+
+  tab.press("r")
+  tab.key_down("left")
+  wait(64s)
+  expect tab.texts(css(".results h1")) == ["The sun went down"]
+  expect tab.texts(css(".results .hint")) == ["Road 36. Your best is 56.82 s."]
+}

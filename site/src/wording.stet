@@ -30,7 +30,7 @@ pub fn summary(race: Race, ending: Ending) -> Text {
   }
 }
 
-// `best_ticks` is the best time on this road from before the race.
+// `best_ticks` is the best time on this road, leaving out this race.
 pub fn standing(race: Race, best_ticks: Int?) -> Text {
   has_finished = race.ending() == :finished
   best = best_ticks

@@ -34,7 +34,7 @@ pub view Results(ending: Ending) {
       <Chart/>
       <footer class="row">
         <p class="hint">
-          "Road {game.seed}. {wording.standing(game.run.race, ghost.rival?.race.ticks)}"
+          "Road {game.seed}. {wording.standing(game.run.race, ghost.ticks_to_beat)}"
         </p>
         <button class="ghost" on.click={await copy_link()}>
           <Icon name={icons.link}/>"Copy a link to it"
