@@ -177,3 +177,21 @@ test "with no room to save it, a best still lasts until the page is closed" {
   expect tab.texts(css(".results h1")) == ["The sun went down"]
   expect tab.texts(css(".results .hint")) == ["Road 36. Your best is 56.82 s."]
 }
+
+// Finishes road 36 in 56.82 s. Then comes a save from a tab that hadn't yet heard of that.
+fn overwritten_by(text: Text?) -> Records? {
+  tab = open_game(frame_rate: 4)
+  tab.type("Road", "36")
+  tab.click("Start the race")
+  wait(59s)
+  expect tab.texts(css(".verdict")) == ["Finished in 56.82 s"]
+  tab.store(:local, "best-runs", text)
+  wait(1s)
+  json.decode<Records>(try tab.stored(:local, "best-runs"))
+}
+
+test "two tabs that finish at the same moment both keep their finish" {
+  set_time_limit(180s)
+  kept = overwritten_by(saved_text(careful_run(7))) else panic("nothing is saved")
+  expect kept.best(7) == careful_run(7) and kept.best(36)?.race.ticks == 2273
+}
