@@ -195,3 +195,14 @@ test "two tabs that finish at the same moment both keep their finish" {
   kept = overwritten_by(saved_text(careful_run(7))) else panic("nothing is saved")
   expect kept.best(7) == careful_run(7) and kept.best(36)?.race.ticks == 2273
 }
+
+test "if they're on the same road, the faster finish is kept, whichever was saved last" {
+  set_time_limit(180s)
+  other = each(slow_run(), careful_run(36))
+  expect overwritten_by(saved_text(other))?.best(36)?.race.ticks == min(other.race.ticks, 2273)
+}
+
+test "bests that someone has cleared don't come back" {
+  set_time_limit(180s)
+  expect overwritten_by(none) is none
+}
