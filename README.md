@@ -89,8 +89,9 @@ These are only tested:
   Those are tested claims, which the page tests check as they run.
 - Keys, touch, pausing, and that the frame rate has no effect on a race. Below four frames a second,
   the race slows down.
-- Saving bests in the browser, including from two tabs that race at once. A browser has no lock on
-  that storage, so if both finish within a few milliseconds, one finish may be lost.
+- Saving bests in the browser, and what the results say about them. That includes two tabs that
+  finish at the same moment, where the one whose save is written over saves again. A browser that's
+  killed may lose its last minute of saves.
 
 No test listens to the sound or looks at the scenery.
 

@@ -14,8 +14,8 @@ import ./sound
 
 const config = site.Config { base: "./" }
 
-// Bests are saved in one place, and only from the player's own race, never the computer's.
-claim never uses Storage.set except [ghost.note, sound.toggle]
+// Bests are saved in one file, and only from the player's own race, never the computer's.
+claim never uses Storage.set except [ghost.note, ghost.restore_finish, sound.toggle]
 claim never uses ghost.note except [game.race_on]
 
 // A key that's let go in another window is never reported, so leaving lets go of them all.

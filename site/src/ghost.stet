@@ -6,7 +6,10 @@ import ./records { Records }
 import ./road { Seed }
 import ./run { Run }
 
-live saved = storage.slot("best-runs", Records {})
+live saved = storage.slot("best-runs", Records {}, on.outside_change: restore_finish())
+
+// This tab's latest finish, until it's seen what the next save from another tab did to it.
+var unconfirmed: Run? = none
 
 // The best time on this road as the latest race ended, before that race was counted.
 pub var ticks_to_beat: Int? = none
@@ -23,7 +26,16 @@ pub fn best_ticks(seed: Seed) -> Int? { Int((try @saved.value.best(seed)).race.t
 pub fn note(attempt: Run) {
   @saved.read_again()
   @ticks_to_beat = best_ticks(attempt.seed)
-  if attempt.race.ending() == :finished { @saved.change(it => it.note(attempt)) }
+  if attempt.race.ending() != :finished { return }
+  @saved.change(it => it.note(attempt))
+  @unconfirmed = attempt
+}
+
+// A browser has no lock on its storage, so a tab that saves at the same moment can write over a
+// finish. That's then noted again, unless the bests have been cleared.
+pub fn restore_finish() {
+  finish = @unconfirmed.take() else return
+  if @saved.found is not none { @saved.change(it => it.note(finish)) }
 }
 
 pub fn summon(seed: Seed) {
