@@ -1,4 +1,5 @@
 import ./pilot
+import ./run
 import ./urn { Bead }
 
 fn urn_with(red: Int, green: Int) -> Urn {
@@ -34,4 +35,13 @@ test "a result is set against the best time from before it" {
   expect standing(race, race.ticks) == "Your best is {seconds(race.ticks)}."
   expect standing(Race(7), 2000) == "Your best is 50.00 s."
   expect standing(Race(7), none) == "You haven't finished it yet."
+}
+
+// With no steering, this takes 2273 ticks.
+fn finish_on_road_36() -> Race { run.replayed(36, List.filled(2273, :straight)).race }
+
+test "going from 56.85 s to 56.82 s is a gain of 0.03 s" {
+  race = finish_on_road_36()
+  expect (seconds(2274), headline(race, :finished)) == ("56.85 s", "Finished in 56.82 s")
+  expect standing(race, 2274) == "A new best, by 0.03 s!"
 }
