@@ -45,3 +45,16 @@ test "going from 56.85 s to 56.82 s is a gain of 0.03 s" {
   expect (seconds(2274), headline(race, :finished)) == ("56.85 s", "Finished in 56.82 s")
   expect standing(race, 2274) == "A new best, by 0.03 s!"
 }
+
+// The number in a text such as "by 1.25 s!", in hundredths.
+fn figure_in(text: Str) -> Int {
+  text.bytes.filter(byte => byte.is_digit()).utf8_lossy().to_int() else panic("it has no number")
+}
+
+test "a new best's margin is the old time less the new, as they're shown" {
+  race = each(finish_on_road_36(), run.replayed(60, List.filled(2240, :straight)).race)
+  time = figure_in(headline(race, :finished))
+  for best in race.ticks + 1..=2400 {
+    expect time + figure_in(standing(race, best)) == figure_in(seconds(best))
+  }
+}
