@@ -5,10 +5,12 @@ import ./race { Ending, Race, course_rows, tiles_to_takeover }
 import ./story { Legacy, Stretch }
 import ./urn { Urn }
 
-pub fn seconds(ticks: Int) -> Text {
-  hundredths = ticks * 100 / ticks_per_second
-  "{hundredths / 100}.{(hundredths % 100).zero_pad(2)} s"
-}
+pub fn seconds(ticks: Int) -> Text { as_seconds(hundredths_in(ticks)) }
+
+// This rounds down, so a gap between two times has to be worked out afterward.
+fn hundredths_in(ticks: Int) -> Int { ticks * 100 / ticks_per_second }
+
+fn as_seconds(hundredths: Int) -> Text { "{hundredths / 100}.{(hundredths % 100).zero_pad(2)} s" }
 
 pub fn headline(race: Race, ending: Ending) -> Text {
   match ending {
@@ -41,7 +43,7 @@ pub fn standing(race: Race, best_ticks: Int?) -> Text {
     }
 
   if has_finished and race.ticks < best {
-    "A new best, by {seconds(best - race.ticks)}!"
+    "A new best, by {as_seconds(hundredths_in(best) - hundredths_in(race.ticks))}!"
   } else {
     "Your best is {seconds(best)}."
   }
