@@ -1,7 +1,7 @@
 // The ball, as it rolls, hops and falls.
 import browser
 import math { pi, tau }
-import ../ball { Ball, fall_ticks, hop_length, tile_size, top_speed }
+import ../ball { Ball, fall_ticks, hop_length, road_width, tile_size, top_speed }
 import ./camera { Camera, Place, Point }
 import ./brushes { Pen, faded, fill_shape, stroke }
 
@@ -65,7 +65,7 @@ fn altitude(ball: Ball, place: Place) -> F64 {
 // A falling ball is drawn further and further out, in its own radii, or the road would hide it.
 fn tumble(ball: Ball) -> F64 {
   :falling(ticks) = ball.motion else return 0.0
-  F64(ball.across).sign() * 10.0 * F64(ticks) / F64(fall_ticks)
+  F64(ball.across - road_width / 2).sign() * 10.0 * F64(ticks) / F64(fall_ticks)
 }
 
 fn draw_shadow(pen: Pen, ground: Point, radius: F64) {
