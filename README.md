@@ -69,8 +69,9 @@ These are proved, for every seed and all driving:
   stretch. Turning those into words and pixels is only tested.
 - **A road's number reads back as the same road.** Putting it in the address is only tested.
 
-The compiler also checks that only the player's race can save a best, and not the one behind the
-title. The proofs rely on Stet's own claims about its libraries, and on its model of pages.
+The compiler also checks that a race is only offered as a best by the code that reads the player's
+steering. That this code never runs for the race behind the title is only tested. The proofs rely on
+Stet's own claims about its libraries, and on its model of pages.
 
 These are only tested:
 

@@ -14,7 +14,7 @@ import ./sound
 
 const config = site.Config { base: "./" }
 
-// Bests are saved in one file, and only from the player's own race, never the computer's.
+// Bests are saved in one file, and a new one only comes from `race_on`, where the player steers.
 claim never uses Storage.set except [ghost.note, ghost.restore_finish, sound.toggle]
 claim never uses ghost.note except [game.race_on]
 

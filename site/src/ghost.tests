@@ -206,3 +206,22 @@ test "bests that someone has cleared don't come back" {
   set_time_limit(180s)
   expect overwritten_by(none) is none
 }
+
+test "the computer's finish behind the title isn't saved" {
+  set_time_limit(180s)
+  demo = careful_run(7)
+  tab = open_game(frame_rate: 4)
+  tab.resize(800, 400)
+  wait(25ms * demo.race.ticks - 2s)
+  late = tab.texts(css(".gauge small"))
+
+  // The urn is small again once the computer has finished and started over.
+  wait(4s)
+  expect demo.race.ending() == :finished
+    and beads_in(tab.texts(css(".gauge small"))) < beads_in(late)
+  expect tab.stored(:local, "best-runs") is none
+}
+
+fn beads_in(gauges: [Text]) -> Int {
+  gauges.sum(gauge => gauge.cut(' ').0.to_int() else panic("it has no count"))
+}
