@@ -18,6 +18,24 @@ fn effortless_run() -> Run {
   panic("every road needs steering")
 }
 
+fn saved_text(attempt: Run) -> Text {
+  var records = Records {}
+  records.note(attempt)
+  json.encode(records)
+}
+
+fn careful_run(seed: Seed) -> Run {
+  var attempt = Run(seed)
+  while attempt.race.ending() is none { attempt.step(pilot.steer(attempt.race, :careful)) }
+  attempt
+}
+
+// With no steering, road 36 takes 56.82 s. This swerve makes it 57.07 s.
+fn slow_run() -> Run {
+  steers = List.filled_by(2283, tick => if 1930 <= tick < 1942 { Steer.left } else { :straight })
+  run.replayed(36, steers)
+}
+
 test "a finish is timed, and is still the best after a reload" {
   set_time_limit(180s)
   expected = effortless_run()
@@ -40,13 +58,11 @@ test "a finish is timed, and is still the best after a reload" {
 // Roads 36 and 60 can both be finished with no steering, and 60 is the quicker.
 test "of two tabs that race at once, a first finish is kept and a slower one changes nothing" {
   set_time_limit(300s)
-  var best = Run(36), records = Records {}
-  while best.race.ending() is none { best.step(pilot.steer(best.race, :careful)) }
-  records.note(best)
+  best = careful_run(36)
   expect best.race.ending() == :finished and best.race.ticks < 2273
 
   (slower, first) = (open_game(frame_rate: 4), open_game(frame_rate: 4))
-  slower.store(:local, "best-runs", json.encode(records))
+  slower.store(:local, "best-runs", saved_text(best))
   for (tab, road) in [(slower, "36"), (first, "60")] {
     tab.type("Road", road)
     tab.click("Start the race")
@@ -63,12 +79,9 @@ test "of two tabs that race at once, a first finish is kept and a slower one cha
 }
 
 test "the ghost drives the saved run, and drops nothing in the player's urn" {
-  var best = Run(7), records = Records {}
-  while best.race.ending() is none { best.step(pilot.steer(best.race, :careful)) }
-  records.note(best)
-
+  best = careful_run(7)
   tab = open_game()
-  tab.store(:local, "best-runs", json.encode(records))
+  tab.store(:local, "best-runs", saved_text(best))
   tab.click("Start the race")
   wait(5800ms)
   tab.click("Pause")
@@ -90,12 +103,9 @@ test "the ghost drives the saved run, and drops nothing in the player's urn" {
 // The tested claims in game.stet check the ghost after each of these steps.
 test "the ghost waits out a pause, starts over with the player, and stays on its own road" {
   set_time_limit(120s)
-  var best = Run(7), records = Records {}
-  while best.race.ending() is none { best.step(pilot.steer(best.race, :careful)) }
-  records.note(best)
-
+  best = careful_run(7)
   tab = open_game()
-  tab.store(:local, "best-runs", json.encode(records))
+  tab.store(:local, "best-runs", saved_text(best))
   tab.click("Start the race")
   for key in ["p", "p", "r", "p"] {
     wait(2800ms)
@@ -111,18 +121,6 @@ test "the ghost waits out a pause, starts over with the player, and stays on its
   expect tab.is_visible("59 s")
 }
 
-fn saved_text(attempt: Run) -> Text {
-  var records = Records {}
-  records.note(attempt)
-  json.encode(records)
-}
-
-fn careful_run(seed: Seed) -> Run {
-  var attempt = Run(seed)
-  while attempt.race.ending() is none { attempt.step(pilot.steer(attempt.race, :careful)) }
-  attempt
-}
-
 test "a finish isn't called the first if another tab saved a faster one during a pause" {
   set_time_limit(180s)
   best = careful_run(36)
@@ -135,12 +133,6 @@ test "a finish isn't called the first if another tab saved a faster one during a
   wait(64s)
   expect tab.texts(css(".results .hint"))
     == ["Road 36. Your best is {wording.seconds(best.race.ticks)}."]
-}
-
-// With no steering, road 36 takes 56.82 s. This swerve makes it 57.07 s.
-fn slow_run() -> Run {
-  steers = List.filled_by(2283, tick => if 1930 <= tick < 1942 { Steer.left } else { :straight })
-  run.replayed(36, steers)
 }
 
 test "the results go by the best that's saved when the race ends, whatever it began with" {
@@ -196,7 +188,7 @@ test "two tabs that finish at the same moment both keep their finish" {
   expect kept.best(7) == careful_run(7) and kept.best(36)?.race.ticks == 2273
 }
 
-test "if they're on the same road, the faster finish is kept, whichever was saved last" {
+test "of two finishes at the same moment on one road, the faster is kept, whichever was saved last" {
   set_time_limit(180s)
   other = each(slow_run(), careful_run(36))
   expect overwritten_by(saved_text(other))?.best(36)?.race.ticks == min(other.race.ticks, 2273)
