@@ -11,11 +11,29 @@ It's written in Stet, whose pages are experimental. It has been tried only in Ch
     stet prove
     stet release        # writes the site to site/dist
 
+## Open questions
+
+The spec leaves these open. A change to any of the first three could alter races on published roads,
+and so cost people their bests.
+
+- **What counts as touching a tile?** It's the tile under the ball's center as a tick begins. So a
+  tile drops no bead if only the ball's side covers it, if the center cuts its corner between two
+  ticks, or if the ball reaches it as the race ends. The alternative is every tile on the ball's path.
+- **Must the ball be over the road to finish?** It needn't, so a hop that crosses the line beside the
+  road counts. The alternative is a fall.
+- **Should every road need swerving?** About one in 23 can be finished with no steering, such as road
+  36. The alternative is less time, or leaving those out of the daily and the random roads.
+- **What should become of bests if the handling is tuned?** They carry no version, and would be
+  replayed by the new rules, to another time or to no finish. The alternative is to keep the old rules
+  for them, or to start a new list.
+- **Should steering be timed more finely than a frame?** What's held is read once a frame, so on a
+  slow device a short tap can be missed or stretched. The alternative is to go by each press's time.
+
 ## How to play
 
 Steer with ← → or A and D, or hold the left or right half of the screen. P or Escape pauses, and R
 starts over. Keys go by their letters on any layout, and the two in QWERTY's places for A and D steer
-too.
+too. A steering key counts for as long as it's down, even if it went down before the race.
 
 - **Red** is fast. **Green** grips, and is slow. **Blue** is slippery. **Yellow** bounces you over
   the next row, and you touch nothing in the air.
@@ -82,19 +100,21 @@ These are only tested:
   Stet's generator that it promises to keep the same.
 - That picks are even, for urns of 12 to 400 beads, and unrelated to their neighbors'.
 - The balance. On roads 1 to 20, a computer driver that always takes red nearly always loses to it,
-  one that swerves in time nearly always finishes, and one that never steers hardly ever does. Nothing
-  shows that every road can be finished, and no person has tried the difficulty.
+  one that swerves in time nearly always finishes, and one that never steers hardly ever does. A
+  search, which isn't among the tests, found a finish on each of roads 1 to 99999 and on each day's
+  road from 2027 to 2036. No person has tried the difficulty.
 - What's shown. Page tests drive races, and read back the gauges, the clock, the painted tiles and
   beads, a touched tile's outline, the ghost, and the chart's figures and some of its pixels.
 - That the race and its ghost are on the chosen road, and that the ghost keeps to the player's clock.
   Those are tested claims, which the page tests check as they run.
-- Keys, touch, pausing, and that the frame rate has no effect on a race. Below four frames a second,
-  the race slows down.
+- Keys on any layout, touch and pausing. The frame rate has no effect on a race while the steer stays
+  the same, except that below four frames a second, the race slows down.
 - Saving bests in the browser, and what the results say about them. That includes two tabs that
   finish at the same moment, where the one whose save is written over saves again. A browser that's
   killed may lose its last minute of saves.
 
-No test listens to the sound or looks at the scenery.
+No test listens to the sound or looks at the scenery. Leaving the window pauses a race, but only
+hiding its tab is tested.
 
 ## The code
 

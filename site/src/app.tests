@@ -77,7 +77,7 @@ test "R starts over with a fresh urn and clock, even from the pause" {
   expect tab.texts(css(".count")) == ["3"]
 }
 
-test "the frame rate has no effect on the race" {
+test "the frame rate has no effect on a race with no steering" {
   set_time_limit(120s)
   tab = open_game(frame_rate: each(5, 50))
   tab.click("Start the race")

@@ -33,8 +33,8 @@ pub var seed: Seed = seeds.parse(router.query("road") else "") else seeds.of_the
 pub var run = Run(@seed)
 pub var tosses: List<Toss> = []
 
-// The road that's raced is the one that the address and a copied link name. A ghost is on that road
-// too, and keeps to the player's clock until it has finished.
+// The road that's raced is the one that was chosen. A ghost is on that road too, and keeps to the
+// player's clock until it has finished.
 tested claim @run.seed == @seed
 
 tested claim if ghost.so_far is some(rival) {
@@ -103,7 +103,8 @@ fn reset() {
   @tosses = []
 }
 
-// Runs as many whole ticks as fit, so that the frame rate has no effect on the race.
+// Runs as many whole ticks as fit, so that the race has the same pace at any frame rate. They all
+// get the steer that's held now.
 pub fn pass_time(ms: F64) {
   elapsed = min(ms, longest_frame_ms)
   for edit toss in @tosses { toss.progress += elapsed / toss_ms }
