@@ -13,21 +13,25 @@ It's written in Stet, whose pages are experimental. It has been tried only in Ch
 
 ## Open questions
 
-The spec leaves these open. A change to any of the first three could alter races on published roads,
-and so cost people their bests.
+The ticket for tours leaves these open. Neither bears on a score or a saved best.
 
-- **What counts as touching a tile?** It's the tile under the ball's center as a tick begins. So a
-  tile drops no bead if only the ball's side covers it, if the center cuts its corner between two
-  ticks, or if the ball reaches it as the race ends. The alternative is every tile on the ball's path.
-- **Must the ball be over the road to finish?** It needn't, so a hop that crosses the line beside the
-  road counts. The alternative is a fall.
-- **Should every road need swerving?** About one in 23 can be finished with no steering, such as road
-  36. The alternative is less time, or leaving those out of the daily and the random roads.
-- **What should become of bests if the handling is tuned?** They carry no version, and would be
-  replayed by the new rules, to another time or to no finish. The alternative is to keep the old rules
-  for them, or to start a new list.
-- **Should steering be timed more finely than a frame?** What's held is read once a frame, so on a
-  slow device a short tap can be missed or stretched. The alternative is to go by each press's time.
+- **Can a player go back to an earlier leg?** "Any leg can be raced again" is taken to mean the leg
+  that's being raced or has just ended, as with R. After going on, the only way back is to start the
+  tour over. The alternative is a button for each earlier leg.
+- **Is a best forgotten with the try that set it?** It isn't. A score is saved as leg 3 finishes, and
+  stays if that leg is then raced again, since a best never gets worse.
+
+## Decisions
+
+The owner has settled these. Changing any of the first three would alter races on published roads.
+
+- **A tile is touched if it's under the ball's center as a tick begins.** So a tile drops no bead if
+  only the ball's side covers it, if the center cuts its corner between two ticks, or if the ball
+  reaches it as the race ends.
+- **The ball needn't be over the road to finish.** A hop that crosses the line beside the road counts.
+- **Not every road needs swerving.** About one in 23 can be finished with no steering, such as road 36.
+- **The handling won't be tuned,** so bests carry no version.
+- **Steering is read once a frame.** On a slow device, a short tap can be missed or stretched.
 
 ## How to play
 
@@ -48,6 +52,28 @@ that those tiles dropped, and so on.
 Each road has a number, which is its seed, and `?road=7` opens road 7. Without one you get the road
 of the day, by the date in UTC. Your best finish on each road is kept in the browser, and races you
 as a ghost, which has an urn of its own.
+
+### Tours
+
+Tour N has three legs, on roads N, N+1 and N+2, where road 1 follows road 99999999. `?tour=N` opens
+the title with it ready to start, and outranks `road` if its number is valid. The title has one
+number for both, and the address says whichever was last opened or started. A leg is an ordinary
+race, but for its urn and its clock.
+
+- **The urn remembers.** A later leg has the usual 12 beads and then 12 more, in the order red,
+  yellow, green, blue, shared in proportion to the urn that the last leg ended with. Each color gets
+  the whole part of its share, and the spare beads go to the largest remainders, with ties in that
+  order. They count for odds and takeovers, and descend from no rows.
+- **Time is banked.** The prize colors are green, then blue, then yellow. A finish banks the time
+  that's left, and 0.2 s for each prize tile touched. Leg 1 has 60 s, and a later leg has 40 s and
+  what the last one banked, with no cap. Prizes never extend their own leg.
+- **The score is what leg 3 banks.** Your highest on each tour is kept, and a tie keeps the older. Its
+  ghost races you in each leg, with the urn and clock that it had then. Tours and single roads never
+  count toward each other's bests.
+
+Won or lost, a leg can be raced again, which R also does. It begins as it did before, and the earlier
+try is forgotten. Only a finish lets you go on. An unfinished tour isn't saved, so Menu or a reload
+ends it. Times are kept in fortieths of a second, and shown rounded down to hundredths.
 
 ## The rules that it keeps
 
