@@ -41,7 +41,7 @@ canvas { width: 100%; cursor: crosshair; touch-action: pan-y; }
 .stretches [aria-pressed="true"] .column { background: var(--ink); }
 
 @media (width < 40rem) {
-  .chart { grid-template-columns: minmax(0, 1fr) 2.2rem; }
+  .chart { grid-template-columns: minmax(0, 1fr) 4.2rem; column-gap: 0.4rem; }
   .story { min-height: 4lh; }
-  .shares span { display: none; }
+  .shares { font-size: 0.75rem; }
 }

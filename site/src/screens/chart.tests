@@ -94,6 +94,8 @@ test "the chart shows the race that was driven, and follows the stretch that's c
 
   tab.resize(360, 700)
   expect not tab.overflows_horizontally(css(".results"))
+  expect tab.texts(css(".shares li")) == ["Red 51%", "Yellow 14%", "Green 19%", "Blue 16%"]
+  expect not tab.overflows_horizontally(css(".shares"))
 
   // The next race has no third stretch yet, which mustn't trouble the chart as it goes.
   tab.click("Follow rows 41–43")
