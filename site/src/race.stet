@@ -11,36 +11,45 @@ pub const course_rows = 240
 pub const sight_rows = 12
 
 pub const seconds_allowed = 60
-pub const ticks_allowed = seconds_allowed * ticks_per_second
+
+// What a race starts with, besides its road. Only the later legs of a tour differ from the usual.
+pub data Setup {
+  remembered: List<Color> = [],
+  ticks_allowed: u32 = seconds_allowed * ticks_per_second,
+}
 
 pub type Ending = finished | taken_over(Color) | sunset
 
 pub type Race {
   pub readonly road: Road,
   pub readonly bends: List<Bend>,
+  pub readonly ticks_allowed: u32,
   pub readonly ball: Ball = Ball {},
   pub readonly ticks: Size = 0,
 }
-  claim @bends.size == course_rows and @ticks <= ticks_allowed
+  claim @bends.size == course_rows and @ticks <= @ticks_allowed
   // There's always road under the ball and ahead of it, but no tile is drawn before it's in sight.
   claim @road.tiles.size == min(@ball.along / tile_size + 1 + sight_rows, course_rows) * lanes
   // A ball that's rolling is always on the road.
   claim if @ball.motion == :rolling { 0 <= @ball.across < lanes * tile_size }
   claim @ball.is_within_reach(@ticks)
 
-pub fn Race.new(seed: Seed) -> Race {
+pub fn Race.new(seed: Seed, setup: Setup = Setup {}) -> Race {
+  claim result.road.remembered == setup.remembered and result.ticks_allowed == setup.ticks_allowed
   claim result.road.seed == seed and result.road.is_freshly_drawn(0)
   claim every tile in result.road.tiles { not tile.is_touched }
   claim result.bends == bends.lay_out(seed, course_rows)
   claim result.ball == Ball {} and result.ticks == 0
   claim never panics
 
-  var road = Road(seed)
+  var road = Road(seed, remembered: setup.remembered)
   road.extend_to(rows_in_sight(Ball {}))
-  Race { road, bends: bends.lay_out(seed, course_rows) }
+  Race { road, bends: bends.lay_out(seed, course_rows), ticks_allowed: setup.ticks_allowed }
 }
 
 fn rows_in_sight(ball: Ball) -> Size { min(ball.row() + 1 + sight_rows, course_rows) }
+
+pub fn Race.ticks_left(self) -> Size { @ticks_allowed - @ticks }
 
 // This is none while the race is still on.
 pub fn Race.ending(self) -> Ending? {
@@ -48,19 +57,19 @@ pub fn Race.ending(self) -> Ending? {
   claim (result is some(:taken_over(_))) == any color: Color { outnumbers_rest(@road.urn, color) }
   claim if result is some(:taken_over(color)) { outnumbers_rest(@road.urn, color) }
   claim if result is some(:finished) { @ball.row() >= course_rows }
-  claim if result is some(:sunset) { @ticks == ticks_allowed and @ball.row() < course_rows }
+  claim if result is some(:sunset) { @ticks == @ticks_allowed and @ball.row() < course_rows }
   claim if result is some(:finished) {
     every color: Color {
       @road.urn.count(color) <= @road.urn.beads.count(bead => bead.color != color)
     }
   }
 
-  claim if result is none { @ticks < ticks_allowed and @ball.row() < course_rows }
+  claim if result is none { @ticks < @ticks_allowed and @ball.row() < course_rows }
 
   leader = @road.urn.leader()
   if has_taken_over(@road.urn, leader) { return :taken_over(leader) }
   if @ball.row() >= course_rows { return :finished }
-  if @ticks >= ticks_allowed { return :sunset }
+  if @ticks >= @ticks_allowed { return :sunset }
   none
 }
 
@@ -116,7 +125,8 @@ pub fn Race.step(edit self, steer: Steer) {
     )
   }
 
-  claim @bends == old @bends
+  claim @bends == old @bends and @ticks_allowed == old @ticks_allowed
+  claim @road.remembered == old @road.remembered
   claim never panics
 
   if @ending() is not none { return }

@@ -1,7 +1,7 @@
 // The best finish on each road. What's kept is the driving, from which the race can be run again.
 import json { Json }
 import ./ball { Steer }
-import ./race { Race }
+import ./race { Race, Setup }
 import ./road { Seed }
 import ./run { Run, race_after }
 
@@ -12,7 +12,7 @@ Records is Json
 // The race that this road's saved driving gives, if that reaches the finish.
 spec fn Records.finish_on(self, seed: Seed) -> Race? {
   letters = try @drivings.get("{seed}")
-  race = race_after(seed, letters.bytes.map(steer_for))
+  race = race_after(seed, Setup {}, letters.bytes.map(steer_for))
   if race.ending() == :finished { race } else { none }
 }
 
@@ -28,6 +28,7 @@ pub fn Records.best(self, seed: Seed) -> Run? {
 
 // Keeps this run if it's the first finish on its road, or the fastest.
 pub fn Records.note(edit self, attempt: Run) {
+  require attempt.setup == Setup {}
   spec before = (old self).finish_on(attempt.seed)
   spec is_record = attempt.race.ending() == :finished
     and not (before is some(best) and best.ticks <= attempt.race.ticks)

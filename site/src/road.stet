@@ -12,31 +12,40 @@ pub type Seed = Int where 1 <= it <= 99_999_999
 pub data Tile { color: Color, bead: Size, is_touched: Bool = false }
 
 // Tiles are numbered from 0, left to right and then row by row.
-pub type Road { pub readonly seed: Seed, pub readonly urn: Urn, pub readonly tiles: List<Tile> }
-  // The urn holds its starting beads, and one bead of the same color for each tile that's touched.
-  claim @urn.beads.size == starting_beads + @tiles.count(tile => tile.is_touched)
+pub type Road {
+  pub readonly seed: Seed,
+  pub readonly remembered: List<Color>,
+  pub readonly urn: Urn,
+  pub readonly tiles: List<Tile>,
+}
+  // The urn holds its starting and remembered beads, and one bead of the same color for each tile
+  // that's touched.
+  claim @urn.beads.size == starting_beads + @remembered.size + @tiles.count(tile => tile.is_touched)
   claim every color: Color {
     @urn.count(color)
-      == starting_beads_per_color + @tiles.count(tile => tile.is_touched and tile.color == color)
+      == starting_beads_per_color
+        + @remembered.count(bead => bead == color)
+        + @tiles.count(tile => tile.is_touched and tile.color == color)
   }
-  claim @urn.beads.count(bead => bead.tile is none) == starting_beads
+  claim @urn.beads.count(bead => bead.tile is none) == starting_beads + @remembered.size
   claim every color: Color {
-    @urn.beads.count(bead => bead.tile is none and bead.color == color) == starting_beads_per_color
+    @urn.beads.count(bead => bead.tile is none and bead.color == color)
+      == starting_beads_per_color + @remembered.count(bead => bead == color)
   }
   // Each tile has the color of the bead that was drawn for it.
   claim every tile in @tiles {
     tile.bead < @urn.beads.size and @urn.beads[tile.bead].color == tile.color
   }
-  // That bead was already in the urn, so it's a starting bead or it came from an earlier tile.
+  // That bead was already in the urn, so it was there at the start or came from an earlier tile.
   claim every i, tile in @tiles {
     if @urn.beads[tile.bead].tile is some(parent) { parent < i }
   }
-  // Each bead after the starting ones names a touched tile of its own color, and each touched tile
-  // is named by just one bead.
+  // Each bead that wasn't there at the start names a touched tile of its own color, and each
+  // touched tile is named by just one bead.
   claim every i, bead in @urn.beads {
     match bead.tile {
-      none => i < starting_beads
-      some(parent) => i >= starting_beads
+      none => i < starting_beads + @remembered.size
+      some(parent) => i >= starting_beads + @remembered.size
         and parent < @tiles.size
         and @tiles[parent].is_touched
         and @tiles[parent].color == bead.color
@@ -46,6 +55,7 @@ pub type Road { pub readonly seed: Seed, pub readonly urn: Urn, pub readonly til
     @urn.beads.count(bead => bead.tile == some(i)) == Int(tile.is_touched)
   }
   claim every method { keeps_tiles(old self, self) and keeps_beads(old self, self) }
+  claim every method { @remembered == old @remembered }
 
 // No tile that has been laid is removed, recolored or credited to another bead, and none that was
 // touched can be touched anew.
@@ -63,7 +73,9 @@ pub spec fn keeps_beads(before: Road, after: Road) -> Bool {
     and every i, bead in before.urn.beads { after.urn.beads[i] == bead }
 }
 
-pub fn Road.new(seed: Seed) -> Road { Road { seed, urn: Urn(), tiles: [] } }
+pub fn Road.new(seed: Seed, remembered: [Color] = []) -> Road {
+  Road { seed, remembered, urn: Urn(remembered: remembered), tiles: [] }
+}
 
 // How many rows have been laid.
 pub fn Road.rows(self) -> Size { @tiles.size / lanes }

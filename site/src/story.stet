@@ -123,8 +123,10 @@ spec fn share_before(
   descends: [Bool],
   row: Int,
 ) -> Share {
-  beads = starting_beads + touched(road, i => i / lanes < row)
-  own = starting_beads_per_color + touched_in(road, 0, row, color)
+  beads = starting_beads + road.remembered.size + touched(road, i => i / lanes < row)
+  own = starting_beads_per_color
+    + road.remembered.count(bead => bead == color)
+    + touched_in(road, 0, row, color)
   traced = traced_before(road, color, stretch, descends, row)
   Share { whole: F64(own) / F64(beads), traced: F64(traced) / F64(beads) }
 }

@@ -72,3 +72,13 @@ test "each ribbon shows the odds that the gauges showed as the ball came to each
 }
 
 expect stretches(Road(7)) == [Stretch { from: 0, to: 1 }]
+
+test "remembered beads are in the ribbons from the start line, and descend from no rows" {
+  var road = Road(7, remembered: List.filled(8, :red) + List.filled(4, :green))
+  road.extend_to(20)
+  everything = Stretch { from: 0, to: 20 }
+  expect road.tiles.any(tile => tile.bead >= 12)
+  expect legacy(road, everything) == Legacy { beads: [], tiles: 0, percent: 0 }
+  expect Color.all.map(color => history(road, color, everything)[0])
+    == [11.0, 3.0, 7.0, 3.0].map(beads => Share { whole: beads / 24.0, traced: 0.0 })
+}

@@ -4,16 +4,21 @@ import ./color { Color }
 pub const starting_beads_per_color = 3
 pub const starting_beads = 4 * starting_beads_per_color
 
-// `tile` is the number of the tile that dropped this bead. The starting beads have none.
+// `tile` is the number of the tile that dropped this bead. Starting and remembered beads have none.
 pub data Bead { color: Color, tile: Size? = none }
 
 // The beads are in the order that they went in.
 pub type Urn { pub readonly beads: List<Bead> }
   claim @beads.size >= starting_beads
 
-pub fn Urn.new() -> Urn {
-  claim result.beads.size == starting_beads
-  claim every color: Color { result.count(color) == starting_beads_per_color }
+// The usual beads, followed by any that are remembered from an earlier leg of a tour.
+pub fn Urn.new(remembered: [Color] = []) -> Urn {
+  claim result.beads.size == starting_beads + remembered.size
+  claim every color: Color {
+    result.count(color) == starting_beads_per_color + remembered.count(bead => bead == color)
+  }
+
+  claim every i, color in remembered { result.beads[starting_beads + i].color == color }
   claim every bead in result.beads { bead.tile is none }
 
   one_of_each: List<Bead> = [
@@ -22,7 +27,7 @@ pub fn Urn.new() -> Urn {
     Bead { color: :green },
     Bead { color: :blue },
   ]
-  Urn { beads: one_of_each + one_of_each + one_of_each }
+  Urn { beads: one_of_each + one_of_each + one_of_each + remembered.map(color => Bead { color }) }
 }
 
 pub fn Urn.add(edit self, bead: Bead) {

@@ -1,14 +1,14 @@
 // The land and sky behind the road. The sun is the race's clock, and the urn's leading color stains
 // the sky as it nears a takeover.
 import browser
-import ../race { Race, ticks_allowed }
+import ../race { Race }
 import ./camera { Camera, Point, mix }
 import ./brushes { Pen, faded, fill_circle, fill_shape, glow, scatter }
 
 const near_hills_paint = "#30205a"
 
 pub fn draw(pen: Pen, camera: Camera, race: Race) {
-  dusk = F64(race.ticks) / F64(ticks_allowed)
+  dusk = F64(race.ticks) / F64(race.ticks_allowed)
   draw_air(pen, camera, dusk)
   draw_stars(pen, camera, dusk)
   draw_sun(pen, camera, dusk)

@@ -24,8 +24,11 @@ proof fn earlier_beads_match(
     bead => bead.tile is none or (bead.tile is some(tile) and tile / lanes < row)
   )
   spec own = beads.filter(bead => bead.color == color)
-  claim beads.size == starting_beads + touched(road, i => i / lanes < row)
-  claim own.size == starting_beads_per_color + touched_in(road, 0, row, color)
+  claim beads.size == starting_beads + road.remembered.size + touched(road, i => i / lanes < row)
+  claim own.size
+    == starting_beads_per_color
+      + road.remembered.count(bead => bead == color)
+      + touched_in(road, 0, row, color)
   claim own.count(bead => stretch.led_to(bead, descends))
     == traced_before(road, color, stretch, descends, row)
 
@@ -40,7 +43,7 @@ proof fn earlier_beads_match(
       and (stretch.from <= i / lanes < stretch.to or descends.get(i) == true),
   )
 
-  // The starting beads are counted apart from those that tiles dropped.
+  // The starting and remembered beads are counted apart from those that tiles dropped.
   prove beads.size
     == road.urn.beads.count(bead => bead.tile is none)
       + road.urn.beads.count(bead => bead.tile is some(tile) and tile / lanes < row)

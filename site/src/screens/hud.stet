@@ -4,7 +4,7 @@ import ../ball { ticks_per_second }
 import ../color { Color }
 import ../controls
 import ../game
-import ../race { course_rows, ticks_allowed }
+import ../race { course_rows }
 import ../sound
 import ../wording
 
@@ -30,7 +30,7 @@ view Gauge(color: Color) {
 }
 
 pub view Dashboard() {
-  live seconds_left = (ticks_allowed - game.run.race.ticks).ceil_div(ticks_per_second)
+  live seconds_left = game.run.race.ticks_left().ceil_div(ticks_per_second)
   live row = game.run.race.ball.row()
   live warning = wording.warning(game.run.race.road.urn)
   live leader = game.run.race.road.urn.leader()
