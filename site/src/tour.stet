@@ -1,0 +1,113 @@
+// A tour: three races in a row, each of which starts with what the one before it earned.
+import ./ball { ticks_per_second }
+import ./color { Color }
+import ./memory
+import ./race { Race, Setup }
+import ./road { Seed }
+import ./run { Run }
+
+pub table Leg | number: Int | prize: Color {
+  first       | 1           | :green
+  second      | 2           | :blue
+  third       | 3           | :yellow
+}
+
+// A later leg has this long, and what the one before it banked.
+pub const base_ticks = 40 * ticks_per_second
+pub const ticks_per_prize = ticks_per_second / 5
+
+const last_road = 99_999_999
+
+pub fn Leg.road(self, tour_number: Seed) -> Seed {
+  spec counted = tour_number + Int(self)
+  claim result == if counted > 99_999_999 { counted - 99_999_999 } else { counted }
+
+  (tour_number - 1 + Int(self)) % last_road + 1
+}
+
+pub fn Leg.prize_tiles(self, race: Race) -> Size {
+  race.road.tiles.count(tile => tile.is_touched and tile.color == @prize)
+}
+
+pub fn Leg.prize_ticks(self, race: Race) -> Int { ticks_per_prize * @prize_tiles(race) }
+
+// The ticks that this race banks, if it's a finish.
+pub fn Leg.banked(self, race: Race) -> Int { race.ticks_left() + @prize_ticks(race) }
+
+// The rule of banking, for claims. It's kept apart from the code above, so that a slip in one can't
+// change both. It counts the beads that were dropped, and there are 8 ticks in 0.2 s.
+spec fn bank_of(race: Race, leg_index: Int) -> Int {
+  prize: Color = if leg_index == 0 { :green } else if leg_index == 1 { :blue } else { :yellow }
+  dropped = race.road.urn.count(prize) - 3 - race.road.remembered.count(bead => bead == prize)
+  race.ticks_allowed - race.ticks + 8 * dropped
+}
+
+// Whether a leg that comes after these finishes should have this setup.
+spec fn is_earned(setup: Setup, earlier: [Run]) -> Bool {
+  previous =
+    earlier.last() else return setup.remembered.is_empty() and setup.ticks_allowed == 60 * 40
+  setup.remembered == memory.remembered(previous.race.road.urn)
+    and setup.ticks_allowed == 40 * 40 + bank_of(previous.race, earlier.size - 1)
+}
+
+// A tour holds only the legs that are behind the player. So a try at the next one leaves no trace,
+// unless it's added by `after`.
+pub type Tour { pub readonly number: Seed, pub readonly finishes: List<Run> }
+  claim @finishes.size <= 3
+  claim every i, finish in @finishes {
+    finish.race.ending() == :finished
+      and finish.seed == Leg.all[i].road(@number)
+      and is_earned(finish.setup, @finishes[..i])
+  }
+
+pub fn Tour.new(number: Seed) -> Tour { Tour { number, finishes: [] } }
+
+// The leg that's to be raced. There's none once the tour is complete.
+pub fn Tour.leg(self) -> Leg? { Leg.all.get(@finishes.size) }
+
+// What that leg starts with.
+pub fn Tour.setup(self) -> Setup {
+  claim is_earned(result, @finishes)
+
+  previous = @finishes.last() else return Setup {}
+  Setup {
+    remembered: memory.remembered(previous.race.road.urn),
+    ticks_allowed: u32(base_ticks + Leg.all[@finishes.size - 1].banked(previous.race)),
+  }
+}
+
+// That leg at its start line.
+pub fn Tour.next_run(self) -> Run {
+  require @finishes.size < 3
+  claim result.seed == Leg.all[@finishes.size].road(@number) and result.driving.is_empty()
+  claim is_earned(result.setup, @finishes)
+
+  // No leg is taken over, or out of time, before it begins.
+  claim result.race.ending() is none
+
+  Run(Leg.all[@finishes.size].road(@number), setup: @setup())
+}
+
+// The tour with one more leg behind it, if this attempt finishes the leg that's to be raced.
+pub fn Tour.after(self, attempt: Run) -> Tour? {
+  claim (result is not none)
+    == (@finishes.size < 3
+      and attempt.seed == Leg.all[@finishes.size].road(@number)
+      and is_earned(attempt.setup, @finishes)
+      and attempt.race.ending() == :finished)
+  claim if result is some(next) {
+    next.number == @number and identical(next.finishes, @finishes + [attempt])
+  }
+
+  leg = try @leg()
+  if attempt.seed != leg.road(@number) or attempt.setup != @setup() { return none }
+  if attempt.race.ending() != :finished { return none }
+  Tour { number: @number, finishes: @finishes + [attempt] }
+}
+
+// What the last leg banked, in ticks. Only a complete tour has a score.
+pub fn Tour.score(self) -> Int? {
+  claim result == if @finishes.size == 3 { some(bank_of(@finishes[2].race, 2)) } else { none }
+
+  Leg.third.banked((try @finishes.get(2)).race)
+}
