@@ -54,7 +54,7 @@ pub fn Records.note(edit self, attempt: Run) {
   @drivings["{attempt.seed}"] = letters_for(attempt.driving)
 }
 
-fn letters_for(driving: [Steer]) -> Text {
+pub fn letters_for(driving: [Steer]) -> Text {
   claim result.bytes.map(steer_for) == driving
 
   var letters = ""
@@ -68,7 +68,7 @@ table letter_for(steer: Steer) -> u8 {
   :right    => 'r'
 }
 
-table steer_for(letter: u8) -> Steer {
+pub table steer_for(letter: u8) -> Steer {
   'l'  => :left
   'r'  => :right
   else => :straight
