@@ -54,7 +54,8 @@ main { --title-width: min(28rem, 52vw); }
 .title .lead { font-size: 1.12em; }
 
 .start { display: grid; grid-template-columns: auto 1fr auto; align-items: center; gap: 0.75rem 0.6rem; }
-.start .primary { grid-column: 1 / -1; width: 100%; min-height: 3.25rem; font-size: 1.125rem; }
+.ways { grid-column: 1 / -1; display: flex; gap: 0.6rem; }
+.ways button { flex: auto; min-height: 3.25rem; padding-inline: 0.5rem; font-size: 1.125rem; }
 .start .hint { grid-column: 1 / -1; }
 .start .danger { color: #ff9aa6; }
 
@@ -72,7 +73,7 @@ main { --title-width: min(28rem, 52vw); }
 @media (height < 42rem) {
   .title { gap: 0.55rem; padding-block: 0.5rem; font-size: 0.8rem; }
   .start { row-gap: 0.5rem; }
-  .start .primary { min-height: 2.5rem; }
+  .ways button { min-height: 2.5rem; }
   .surfaces { row-gap: 0.3rem; }
 }
 

@@ -5,10 +5,12 @@ import ./controls
 import ./ghost
 import ./picture/jar { Toss }
 import ./pilot
+import ./race { Setup }
 import ./road { Seed }
 import ./run { Run }
 import ./seeds
 import ./sound
+import ./tour { Tour }
 
 const tick_ms = 1000.0 / F64(ticks_per_second)
 
@@ -29,16 +31,25 @@ pub type Phase =
   | results
 
 pub var phase = Phase.title
-pub var seed: Seed = seeds.parse(router.query("road") else "") else seeds.of_the_day(Clock.now())
+
+// The tour that's chosen, as it stood before the leg on the screen. It's none for a single race.
+pub var tour: Tour? = number_in_address("tour").map(number => Tour(number))
+pub live leg = @tour?.leg()
+
+// The number of the road or the tour that's chosen.
+pub var seed: Seed = @tour?.number else number_in_address("road") else seeds.of_the_day(Clock.now())
 pub var run = Run(@seed)
 pub var tosses: List<Toss> = []
 
-// The road that's raced is the one that was chosen. A ghost is on that road too, and keeps to the
-// player's clock until it has finished.
-tested claim @run.seed == @seed
+// The road that's raced is the one that was chosen, or its tour's next leg with what that has earned.
+tested claim match @tour {
+  none => @run.seed == @seed and @run.setup == Setup {}
+  some(chosen) => chosen.number == @seed and @run.seed == chosen.leg()?.road(@seed) and @run.setup == chosen.setup()
+}
 
+// A ghost is on that road too, and keeps to the player's clock until it has finished.
 tested claim if ghost.so_far is some(rival) {
-  rival.seed == @seed
+  rival.seed == @run.seed
     and (rival.race.ticks == @run.race.ticks
       or (rival.race.ticks < @run.race.ticks and rival.race.ending() == :finished))
 }
@@ -56,11 +67,31 @@ pub live count: Int? = if @phase is :countdown(ticks) {
   none
 }
 
-// The address names the road, so that a reload or a bookmark comes back to it.
+fn number_in_address(name: Str) -> Seed? { seeds.parse(try router.query(name)) }
+
+// The address names the road or the tour, so that a reload or a bookmark comes back to it.
 pub fn choose_road(number: Seed) {
   @seed = number
+  @tour = none
   router.replace("?road={number}")
   reset()
+}
+
+pub fn choose_tour(number: Seed) {
+  @seed = number
+  @tour = Tour(number)
+  router.replace("?tour={number}")
+  reset()
+}
+
+pub fn start_single_race() {
+  if @tour is not none { choose_road(@seed) }
+  start()
+}
+
+pub fn start_tour() {
+  choose_tour(@seed)
+  start()
 }
 
 pub fn start_new_road() {
@@ -68,9 +99,10 @@ pub fn start_new_road() {
   start()
 }
 
+// Starts the race or the leg that's on the screen, or starts it again.
 pub fn start() {
   reset()
-  ghost.summon(@seed)
+  if @tour is none { ghost.summon(@seed) }
   count_down()
 }
 
@@ -86,6 +118,7 @@ pub fn count_down() {
 }
 
 pub fn show_title() {
+  if @tour is not none { @tour = Tour(@seed) }
   reset()
   ghost.dismiss()
   @phase = :title
@@ -98,7 +131,7 @@ fn show_results() {
 }
 
 fn reset() {
-  @run = Run(@seed)
+  @run = @tour?.next_run() else Run(@seed)
   @ball_before = @run.race.ball
   @tosses = []
 }
@@ -147,7 +180,7 @@ fn race_on() {
   if @run.race.ball.motion == :falling(0) { sound.fall() }
   ending = @run.race.ending() else return
   sound.ending(ending)
-  ghost.note(@run)
+  if @tour is none { ghost.note(@run) }
   @phase = :ending(ending_ticks)
 }
 

@@ -5,11 +5,11 @@ import ./race { Race }
 
 // At ten frames a second, each frame is four of the race's ticks. The window is small because
 // painting takes most of a test's time.
-pub fn open_game(frame_rate: Int = 10) -> BrowserTab {
+pub fn open_game(frame_rate: Int = 10, address: Str = "/?road=7") -> BrowserTab {
   tab = open_blank_tab()
   tab.resize(480, 320)
   tab.set_frame_rate(frame_rate)
-  tab.visit("/?road=7")
+  tab.visit(address)
   wait(500ms)
   tab
 }

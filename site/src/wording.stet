@@ -3,6 +3,7 @@ import ./ball { ticks_per_second }
 import ./color { Color }
 import ./race { Ending, Race, course_rows, tiles_to_takeover }
 import ./story { Legacy, Stretch }
+import ./tour { Leg }
 import ./urn { Urn }
 
 pub fn seconds(ticks: Int) -> Text { as_seconds(hundredths_in(ticks)) }
@@ -51,6 +52,8 @@ pub fn standing(race: Race, best_ticks: Int?) -> Text {
 
 pub fn distance(race: Race) -> Text { "{race.ball.row()} of {course_rows} rows" }
 
+pub fn leg_name(leg: Leg) -> Text { "Leg {leg.number} of {Leg.all.size}" }
+
 // A small urn tips quickly, so it's warned about at a lower share than a full one.
 pub fn warning(urn: Urn) -> Text? {
   leader = urn.leader()
@@ -74,9 +77,12 @@ pub fn choices(stretch: Stretch, legacy: Legacy) -> Text {
     if count > 0 { parts.push("{count} {color.name}") }
   }
 
+  "In {rows(stretch)} you touched {listed(parts)}."
+}
+
+pub fn listed(take parts: List<Text>) -> Text {
   last = parts.pop() else "nothing"
-  listed = if parts.is_empty() { last } else { "{parts.join(", ")} and {last}" }
-  "In {rows(stretch)} you touched {listed}."
+  if parts.is_empty() { last } else { "{parts.join(", ")} and {last}" }
 }
 
 pub fn consequence(legacy: Legacy) -> Text {

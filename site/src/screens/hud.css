@@ -78,6 +78,28 @@
 
 .verdict { padding: 0.4em 0; font-size: 9cqmin; background: #0d0b24d9; }
 
+.briefing, .prize {
+  position: absolute;
+  left: 50%;
+  translate: -50%;
+  padding: 0.4em 0.8em;
+  border-radius: 0.7em;
+  line-height: 1.25;
+  white-space: nowrap;
+  font-variant-numeric: tabular-nums;
+  background: #0d0b24e6;
+  pointer-events: none;
+}
+
+.briefing { top: 40cqh; display: grid; font-size: clamp(0.85rem, 3cqmin, 1.4rem); text-align: center; }
+.briefing > b { font-size: 1.2em; }
+.briefing + .count { top: 54%; }
+
+/* It's behind the ball and between the pads, where it hides nothing that's to come. */
+.prize { bottom: 1.2cqh; display: flex; align-items: center; gap: 0.6em; font-size: clamp(0.8rem, 2.4cqmin, 1.2rem); }
+.prize p { display: grid; }
+.prize small { color: var(--soft-ink); }
+
 @keyframes arrive { from { opacity: 0; } }
 
 .pads span {

@@ -6,7 +6,9 @@ import ../controls
 import ../game
 import ../race { course_rows }
 import ../sound
+import ../tour { Leg, ticks_per_prize }
 import ../wording
+import ./swatch { Swatch }
 
 const hurry_seconds = 10
 
@@ -51,12 +53,41 @@ pub view Dashboard() {
       <span class.held={controls.steer == :right}><Icon name={icons.chevron_right}/></span>
     </div>
   }
+  if game.leg is some(leg) {
+    <Prize leg={leg}/>
+    if game.count is not none { <Briefing leg={leg}/> }
+  }
   if game.count is some(count) { <p class="count" role="status" key={count}>"{count}"</p> }
   if game.phase is :ending(_) and game.run.race.ending() is some(ending) {
     <p class="verdict" role="status" style.color={if ending is :taken_over(color) { color.paint }}>
       {wording.headline(game.run.race, ending)}
     </p>
   }
+}
+
+view Briefing(leg: Leg) {
+  <p class="briefing" role="status">
+    <b>"{wording.leg_name(leg)}: {wording.seconds(game.run.race.ticks_left())} to sunset"</b>
+    <span>
+      <b style.color={leg.prize.paint}>{leg.prize.label}</b>
+      " is the prize, and banks {wording.seconds(ticks_per_prize)} a tile"
+    </span>
+  </p>
+}
+
+view Prize(leg: Leg) {
+  live won = leg.prize_ticks(game.run.race)
+
+  <div class="prize">
+    <Swatch color={leg.prize}/>
+    <p>
+      <small>{wording.leg_name(leg)}</small>
+      <b>
+        <span style.color={leg.prize.paint}>"{leg.prize.label} prize"</span>
+        " +{wording.seconds(@won)}"
+      </b>
+    </p>
+  </div>
 }
 
 pub view Tools() {

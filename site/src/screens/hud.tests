@@ -1,6 +1,6 @@
-import test_tabs { BrowserTab, css, role, wait }
+import test_tabs { BrowserTab, css, open_blank_tab, role, wait }
 import ../color { Color }
-import ../helpers { color_shown, drive_until, gauges_for, start_race }
+import ../helpers { color_shown, drive_until, gauges_for, open_game, start_race }
 import ../picture/camera { Camera }
 import ../race { Race }
 
@@ -104,4 +104,37 @@ test "a driver who chases red is warned, and then taken over" {
   expect tab.texts(css(".notice")) == ["Swerve! Red takes over in 1 tile"]
   drive_until(tab, edit model, :greedy, _ => false)
   expect tab.texts(css(".verdict")) == ["Red took over"]
+}
+
+test "a leg's countdown names its prize and time, and its prizes don't add to its clock" {
+  tab = open_game(address: "/?tour=1779")
+  tab.click("Start a tour")
+  expect tab.texts(css(".briefing > *"))
+    == ["Leg 1 of 3: 60.00 s to sunset", "Green is the prize, and banks 0.20 s a tile"]
+  expect tab.texts(css(".prize b")) == ["Green prize +0.00 s"]
+
+  wait(11_800ms)
+  var model = Race(1779)
+  for _ in 0..400 { model.step(:straight) }
+  tenths = 2 * (model.road.urn.count(:green) - 3)
+  expect tenths > 10 and tab.texts(css(".gauge")) == gauges_for(model)
+  expect tab.texts(css(".prize b")) == ["Green prize +{tenths / 10}.{tenths % 10}0 s"]
+  expect tab.texts(role(:timer)) == ["50 s"] and tab.count(css(".briefing")) == 0
+}
+
+test "on a phone, a tour's buttons are in view, and its figures cover nothing else" {
+  (width, height) = each((360, 640), (390, 844), (667, 375))
+  tab = open_blank_tab()
+  tab.add_touch_screen()
+  tab.resize(width, height)
+  tab.set_frame_rate(4)
+  tab.visit("/?tour=99999997")
+  button = tab.bounding_box("Start a tour")
+  expect button.y + button.height <= F64(height) and not tab.overflows_horizontally(css(".title"))
+
+  tab.tap("Start a tour")
+  others = tab.bounding_boxes(css(".gauge, .clock, .tools, .count, .pads span"))
+  for figure in [tab.bounding_box(css(".briefing")), tab.bounding_box(css(".prize"))] {
+    expect figure.x >= 0.0 and not others.any(box => box.overlaps(figure))
+  }
 }

@@ -9,7 +9,8 @@ import ../wording
 import ./chart { Chart }
 
 fn copy_link() {
-  link = "{window.location.origin}{window.location.pathname}?road={game.seed}"
+  name = if game.tour is none { "road" } else { "tour" }
+  link = "{window.location.origin}{window.location.pathname}?{name}={game.seed}"
   if await Clipboard.write(link) {
     toasts.show("Copied. It starts from the same tiles and bends.", kind: :success)
   } else {

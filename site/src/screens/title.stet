@@ -3,10 +3,11 @@ import icons { Icon }
 import ../color { Color }
 import ../game
 import ../ghost
-import ../picture/markings { marking }
 import ../race { seconds_allowed }
 import ../seeds
+import ../tour { Leg }
 import ../wording
+import ./swatch { Swatch }
 
 pub view Title() {
   <section class="title">
@@ -23,9 +24,14 @@ pub view Title() {
       }
     </ul>
     <p>
-      "Reach the finish in the "
-      <b>"{seconds_allowed} seconds"</b>
-      " before sunset. You'll need red, but if any color fills "
+      if game.tour is none {
+        "Reach the finish in the "
+        <b>"{seconds_allowed} seconds"</b>
+        " before sunset. You'll need red, but if any color fills "
+      } else {
+        "Finish " <b>"roads {wording.listed(Leg.all.map(leg => "{leg.road(game.seed)}"))}"</b>
+        ", each before sunset. Your urn and spare time carry on. If any color fills "
+      }
       <b>"more than half the urn"</b> ", it takes over and you lose."
     </p>
     <StartForm/>
@@ -45,46 +51,54 @@ pub view Title() {
   </section>
 }
 
-view Swatch(color: Color) {
-  <svg class="swatch" viewBox="0 0 1 1" aria-hidden="true" style.background-color={color.paint}>
-    for i, line in marking(color) key i {
-      <polyline points={line.map(((x, y)) => "{x},{1.03 - y}").join(" ")}/>
-    }
-  </svg>
-}
-
 view StartForm() {
   var typed = "{game.seed}"
   live is_valid = seeds.parse(@typed) is not none
+  live is_tour = game.tour is not none
+  live noun = if @is_tour { "tour" } else { "road" }
   live best_ticks = ghost.best_ticks(game.seed)
 
-  fn type_road(text: Str) {
+  fn type_number(text: Str) {
     @typed = text
-    if seeds.parse(text) is some(seed) { game.choose_road(seed) }
+    number = seeds.parse(text) else return
+    if @is_tour { game.choose_tour(number) } else { game.choose_road(number) }
   }
 
   <form class="start" on.submit={if @is_valid { game.start() }}>
-    <label for="road">"Road"</label>
+    <label for="road">
+      if @is_tour { "Tour" } else { "Road" }
+    </label>
     <input
       id="road"
       inputmode="numeric"
       autocomplete="off"
       aria-invalid={not @is_valid}
       value={@typed}
-      on.input={type_road(value)}
+      on.input={type_number(value)}
     />
     <button
       type="button"
       class="icon"
-      aria-label="Pick a road at random"
-      on.click={type_road("{seeds.another(game.seed)}")}
+      aria-label="Pick a {@noun} at random"
+      on.click={type_number("{seeds.another(game.seed)}")}
     >
       <Icon name={icons.dices}/>
     </button>
-    <button class="primary" autofocus disabled={not @is_valid}>"Start the race"</button>
+    <div class="ways">
+      <button class="primary" autofocus disabled={not @is_valid}>
+        if @is_tour { "Start a tour" } else { "Start the race" }
+      </button>
+      <button
+        type="button"
+        disabled={not @is_valid}
+        on.click={if @is_tour { game.start_single_race() } else { game.start_tour() }}
+      >
+        if @is_tour { "Start the race" } else { "Start a tour" }
+      </button>
+    </div>
     if not @is_valid {
-      <p class="hint danger" role="alert">"A road is a whole number from 1 to 99999999."</p>
-    } else if @best_ticks is some(best) {
+      <p class="hint danger" role="alert">"A {@noun} is a whole number from 1 to 99999999."</p>
+    } else if not @is_tour and @best_ticks is some(best) {
       <p class="hint">"Your best here is {wording.seconds(best)}. Its ghost will race you."</p>
     }
   </form>

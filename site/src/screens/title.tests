@@ -32,3 +32,33 @@ test "a road that isn't a number can't be started, until the dice replace it" {
   expect tab.is_enabled("Start the race") and tab.value("Road") != "7"
   expect tab.address() == "/?road={tab.value("Road")}"
 }
+
+test "a tour in the address is ready to start, and outranks a road if its number is valid" {
+  tab = open_game(address: each("/?tour=60", "/?tour=60&road=7", "/?road=7&tour=60"))
+  expect tab.value("Tour") == "60" and tab.is_focused("Start a tour")
+  tab.press("enter")
+  expect tab.texts(css(".prize small")) == ["Leg 1 of 3"]
+}
+
+test "with a bad tour in the address, it's the road that opens" {
+  tab = open_game(address: "/?tour={each("0", "", "red", "100000000")}&road=7")
+  expect tab.value("Road") == "7" and tab.is_focused("Start the race")
+}
+
+test "a typed tour goes in the address, and the title names its roads" {
+  tab = open_game(address: "/?tour=60")
+  tab.type("Tour", "99999999")
+  expect tab.address() == "/?tour=99999999" and tab.is_visible("roads 99999999, 1 and 2")
+  tab.type("Tour", "park")
+  expect tab.is_disabled("Start a tour") and tab.is_disabled("Start the race")
+  expect tab.texts(role(:alert)) == ["A tour is a whole number from 1 to 99999999."]
+}
+
+test "the same number starts a tour or a single race, and the address says which" {
+  tab = open_game()
+  tab.click("Start a tour")
+  expect tab.address() == "/?tour=7" and tab.count(css(".briefing, .prize")) == 2
+  tab.reload()
+  tab.click("Start the race")
+  expect tab.address() == "/?road=7" and tab.count(css(".briefing, .prize")) == 0
+}
