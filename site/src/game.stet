@@ -99,6 +99,16 @@ pub fn start_new_road() {
   start()
 }
 
+// The tour with the leg on the screen behind it, once that has been finished.
+pub fn tour_after_leg() -> Tour? { @tour?.after(@run) }
+
+pub fn go_on() {
+  next = tour_after_leg() else return
+  if next.leg() is none { return }
+  @tour = next
+  start()
+}
+
 // Starts the race or the leg that's on the screen, or starts it again.
 pub fn start() {
   reset()

@@ -1,5 +1,6 @@
 import test_tabs { BrowserTab, css, open_blank_tab, wait }
 import ./color { Color }
+import ./drivings { Swerve }
 import ./pilot
 import ./race { Race }
 
@@ -58,4 +59,30 @@ pub fn gauges_for(model: Race) -> List<Text> {
     percent = (100.0 * F64(beads) / F64(12 + touched.size)).round()
     "{color.label} {beads} beads {percent.to_fixed(0)}%"
   })
+}
+
+// A frame is ten ticks at this rate, and the countdown's 72 would leave each steer out of step with
+// the ticket's. So `swerve_in_leg` runs the countdown at another rate.
+const leg_frame_rate = 4
+
+pub fn open_tour(number: Int) -> BrowserTab { open_game(frame_rate: leg_frame_rate, address: "/?tour={number}") }
+
+// Call this as a leg's countdown begins. It returns when the swerve is over.
+pub fn swerve_in_leg(tab: BrowserTab, swerve: Swerve) {
+  tab.set_frame_rate(20)
+  wait(1800ms)
+  tab.set_frame_rate(leg_frame_rate)
+  wait(25ms * (swerve.first - 1))
+  tab.key_down(swerve.steer.name)
+  wait(25ms * (swerve.last - swerve.first + 1))
+  tab.key_up(swerve.steer.name)
+}
+
+pub fn wait_for_results(tab: BrowserTab) {
+  for _ in 0..20 {
+    wait(4s)
+    if tab.count(css(".results")) == 1 { return }
+  }
+
+  panic("the race didn't end")
 }

@@ -54,6 +54,10 @@ pub fn distance(race: Race) -> Text { "{race.ball.row()} of {course_rows} rows" 
 
 pub fn leg_name(leg: Leg) -> Text { "Leg {leg.number} of {Leg.all.size}" }
 
+pub fn prize_tiles(leg: Leg, race: Race) -> Text {
+  leg.prize_tiles(race).with_noun("{leg.prize.name} tile", "{leg.prize.name} tiles")
+}
+
 // A small urn tips quickly, so it's warned about at a lower share than a full one.
 pub fn warning(urn: Urn) -> Text? {
   leader = urn.leader()
@@ -71,13 +75,17 @@ pub fn rows(stretch: Stretch) -> Text {
 }
 
 pub fn choices(stretch: Stretch, legacy: Legacy) -> Text {
+  "In {rows(stretch)} you touched {tally(legacy.beads)}."
+}
+
+pub fn tally(beads: [Color]) -> Text {
   var parts = List<Text>()
   for color in Color.all {
-    count = legacy.beads.count(bead => bead == color)
+    count = beads.count(bead => bead == color)
     if count > 0 { parts.push("{count} {color.name}") }
   }
 
-  "In {rows(stretch)} you touched {listed(parts)}."
+  listed(parts)
 }
 
 pub fn listed(take parts: List<Text>) -> Text {

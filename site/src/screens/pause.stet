@@ -13,7 +13,12 @@ pub view Pause() {
     <div class="stack">
       <h2>"Paused"</h2>
       <button class="primary" autofocus on.click={game.count_down()}>"Resume"</button>
-      <button on.click={game.start()}>"Start over"</button>
+      if game.tour is none {
+        <button on.click={game.start()}>"Start over"</button>
+      } else {
+        <button on.click={game.start()}>"Race this leg again"</button>
+        <button on.click={game.start_tour()}>"Start the tour over"</button>
+      }
       <button class="ghost" on.click={game.show_title()}>"Menu"</button>
     </div>
   </dialog.Dialog>

@@ -5,8 +5,10 @@ import widgets/toasts
 import ../game
 import ../ghost
 import ../race { Ending }
+import ../tour { Leg }
 import ../wording
 import ./chart { Chart }
+import ./handover { Handover }
 
 fn copy_link() {
   name = if game.tour is none { "road" } else { "tour" }
@@ -21,21 +23,19 @@ fn copy_link() {
 pub view Results(ending: Ending) {
   <section class="results">
     <div class="sheet">
-      <header>
-        <hgroup>
-          <h1>{wording.headline(game.run.race, ending)}</h1>
-          <p>{wording.summary(game.run.race, ending)}</p>
-        </hgroup>
-        <div class="row">
-          <button class="primary" autofocus on.click={game.start()}>"Race again"</button>
-          <button on.click={game.start_new_road()}>"New road"</button>
-          <button class="ghost" on.click={game.show_title()}>"Menu"</button>
-        </div>
-      </header>
+      if game.leg is some(leg) {
+        <LegResult leg={leg} ending={ending}/>
+      } else {
+        <RaceResult ending={ending}/>
+      }
       <Chart/>
       <footer class="row">
         <p class="hint">
-          "Road {game.seed}. {wording.standing(game.run.race, ghost.ticks_to_beat)}"
+          if game.tour is none {
+            "Road {game.seed}. {wording.standing(game.run.race, ghost.ticks_to_beat)}"
+          } else {
+            "Tour {game.seed}."
+          }
         </p>
         <button class="ghost" on.click={await copy_link()}>
           <Icon name={icons.link}/>"Copy a link to it"
@@ -43,4 +43,46 @@ pub view Results(ending: Ending) {
       </footer>
     </div>
   </section>
+}
+
+view RaceResult(ending: Ending) {
+  <header>
+    <hgroup>
+      <h1>{wording.headline(game.run.race, ending)}</h1>
+      <p>{wording.summary(game.run.race, ending)}</p>
+    </hgroup>
+    <div class="row">
+      <button class="primary" autofocus on.click={game.start()}>"Race again"</button>
+      <button on.click={game.start_new_road()}>"New road"</button>
+      <button class="ghost" on.click={game.show_title()}>"Menu"</button>
+    </div>
+  </header>
+}
+
+view LegResult(leg: Leg, ending: Ending) {
+  live after = game.tour_after_leg()
+  live next_leg = @after?.leg()
+
+  <header>
+    <hgroup>
+      <p class="leg">"{wording.leg_name(leg)}, on road {game.run.seed}"</p>
+      <h1>{wording.headline(game.run.race, ending)}</h1>
+      <p>{wording.summary(game.run.race, ending)}</p>
+    </hgroup>
+    <div class="row">
+      if @next_leg is some(next) {
+        <button class="primary" autofocus on.click={game.go_on()}>
+          "Go on to leg {next.number}"
+        </button>
+        <button on.click={game.start()}>"Race this leg again"</button>
+      } else {
+        <button class="primary" autofocus on.click={game.start()}>"Race this leg again"</button>
+      }
+      <button on.click={game.start_tour()}>"Start the tour over"</button>
+      <button class="ghost" on.click={game.show_title()}>"Menu"</button>
+    </div>
+  </header>
+  if @after is some(tour) and @next_leg is some(next) {
+    <Handover leg={leg} race={game.run.race} next={next} setup={tour.setup()}/>
+  }
 }
