@@ -89,3 +89,12 @@ main { --title-width: min(28rem, 52vw); }
 .sheet hgroup .leg { font-size: 0.875rem; font-weight: 600; }
 .sheet footer .hint { margin-right: auto; }
 .sheet h1 { font-size: clamp(1.8rem, 6vmin, 2.8rem); }
+
+.legs { padding: 0.25rem clamp(0.5rem, 2.5vw, 1rem) 0.7rem; border-radius: var(--radius); background: #ffffff0f; }
+.legs :is(div, table, thead, tr, th, td) { border-color: #5d5296; background: none; }
+.legs :is(th, td) { height: auto; padding: 0.4rem 0; }
+
+/* The table asks for 120 pixels a column, which would scroll sideways on a phone. */
+.legs table { min-width: 0 !important; }
+.legs th { color: var(--soft-ink); }
+.legs td:last-child { font-weight: 700; }

@@ -1,6 +1,6 @@
 import test_tabs { BrowserTab, css, open_blank_tab, wait }
 import ./color { Color }
-import ./drivings { Swerve }
+import ./drivings { Swerve, second_leg }
 import ./pilot
 import ./race { Race }
 
@@ -85,4 +85,14 @@ pub fn wait_for_results(tab: BrowserTab) {
   }
 
   panic("the race didn't end")
+}
+
+// From the title of tour 1779, this returns as leg 3's countdown begins.
+pub fn reach_third_leg(tab: BrowserTab) {
+  tab.click("Start a tour")
+  wait_for_results(tab)
+  tab.click("Go on to leg 2")
+  swerve_in_leg(tab, second_leg)
+  wait_for_results(tab)
+  tab.click("Go on to leg 3")
 }

@@ -11,8 +11,9 @@ import ./camera { Point }
 const gap = 12.0
 const dim = 0.4
 
-// Each color is a ribbon as thick as its share of the urn.
-pub fn draw_odds(pen: Pen, width: F64, height: F64, road: Road, stretch: Stretch) {
+// Each color is a ribbon as thick as its share of the urn. With no stretch chosen, it's all bright.
+pub fn draw_odds(pen: Pen, width: F64, height: F64, road: Road, chosen: Stretch?) {
+  stretch = chosen else Stretch { from: 0, to: 0 }
   row_width = width / F64(road.rows())
   scale = height - gap * F64(Color.all.size - 1)
   pen.clear_rect(0, 0, width, height)
@@ -27,7 +28,7 @@ pub fn draw_odds(pen: Pen, width: F64, height: F64, road: Road, stretch: Stretch
     fill_shape(
       pen,
       band(middles, shares.map(share => share.whole * scale), row_width),
-      faded(color.paint, dim),
+      faded(color.paint, if chosen is none { 1.0 } else { dim }),
     )
     fill_shape(
       pen,
@@ -37,7 +38,7 @@ pub fn draw_odds(pen: Pen, width: F64, height: F64, road: Road, stretch: Stretch
     for row, share in shares { tops[row] += share.whole * scale + gap }
   }
 
-  mark_stretch(pen, height, row_width, stretch)
+  if chosen is not none { mark_stretch(pen, height, row_width, stretch) }
 }
 
 fn band(middles: [F64], thicknesses: [F64], row_width: F64) -> List<Point> {

@@ -40,6 +40,19 @@ canvas { width: 100%; cursor: crosshair; touch-action: pan-y; }
 .stretches [aria-pressed="true"] { color: var(--ink); font-weight: 700; background: none; }
 .stretches [aria-pressed="true"] .column { background: var(--ink); }
 
+.snowball { display: grid; grid-template-columns: repeat(3, minmax(0, 1fr)); gap: 0.75rem; }
+.snowball figure { display: grid; grid-template-columns: minmax(0, 1fr) auto; gap: 0.4rem; margin: 0; }
+.snowball figcaption { grid-column: 1 / -1; margin: 0; color: var(--soft-ink); font-size: 0.85rem; }
+.snowball canvas { height: clamp(9rem, 26vh, 18rem); cursor: auto; touch-action: auto; animation: unroll 1.2s ease-out; }
+.snowball .shares { font-size: 0.8rem; }
+
+/* With no room beside three sets of ribbons, their labels go below them. */
+@media (width < 40rem) {
+  .snowball { gap: 0.3rem; }
+  .snowball figure { grid-template-columns: minmax(0, 1fr); }
+  .snowball .shares { display: grid; gap: 0.3rem; }
+}
+
 @media (width < 40rem) {
   .chart { grid-template-columns: minmax(0, 1fr) 4.2rem; column-gap: 0.4rem; }
   .story { min-height: 4lh; }

@@ -5,6 +5,8 @@ import ../game
 import ../picture/brushes { fit }
 import ../picture/ribbons
 import ../story
+import ../tour { Tour }
+import ../urn { Urn }
 import ../wording
 
 type Picture = odds | map
@@ -53,13 +55,7 @@ pub view Chart() {
       on.pointermove={choose_under(event)}
       on.mount={await keep_painted(element, :odds)}
     ></canvas>
-    <ul class="shares" aria-label="The urn at the end">
-      for color in Color.all {
-        <li style.flex-grow={@road.urn.count(color)} style.color={color.paint}>
-          <span>"{color.label} "</span><b>"{@road.urn.percent(color)}%"</b>
-        </li>
-      }
-    </ul>
+    <Shares urn={@road.urn}/>
     <h2>"The road that it built, and your line along it"</h2>
     <canvas
       class="map"
@@ -87,5 +83,48 @@ pub view Chart() {
         </button>
       }
     </div>
+  </div>
+}
+
+view Shares(urn: Urn) {
+  <ul class="shares" aria-label="The urn at the end">
+    for color in Color.all {
+      <li style.flex-grow={urn.count(color)} style.color={color.paint}>
+        <span>"{color.label} "</span><b>"{urn.percent(color)}%"</b>
+      </li>
+    }
+  </ul>
+}
+
+// The ribbons of a tour's legs, side by side.
+pub view Snowball(tour: Tour) {
+  // Paints again whenever the canvas's size changes.
+  fn keep_painted(canvas: HTMLCanvasElement, leg_index: Int) {
+    pen = canvas.get_context("2d") else return
+    var painted: (F64, F64, Int)? = none
+    loop {
+      (width, height) = fit(canvas, pen)
+      wanted = (width, height, Int(canvas.width))
+      if painted != wanted {
+        ribbons.draw_odds(pen, width, height, tour.finishes[leg_index].race.road, none)
+      }
+
+      painted = wanted
+      _ = await Window.next_frame()
+    }
+  }
+
+  <div class="snowball">
+    for i, finish in tour.finishes key i {
+      <figure>
+        <figcaption>"Leg {i + 1}"</figcaption>
+        <canvas
+          role="img"
+          aria-label="The ribbons of leg {i + 1}"
+          on.mount={await keep_painted(element, i)}
+        ></canvas>
+        <Shares urn={finish.race.road.urn}/>
+      </figure>
+    }
   </div>
 }

@@ -8,6 +8,7 @@ import ../race { Ending }
 import ../tour { Leg }
 import ../wording
 import ./chart { Chart }
+import ./finale { Finale }
 import ./handover { Handover }
 
 fn copy_link() {
@@ -65,9 +66,14 @@ view LegResult(leg: Leg, ending: Ending) {
 
   <header>
     <hgroup>
-      <p class="leg">"{wording.leg_name(leg)}, on road {game.run.seed}"</p>
-      <h1>{wording.headline(game.run.race, ending)}</h1>
-      <p>{wording.summary(game.run.race, ending)}</p>
+      if @after?.score() is some(score) {
+        <p class="leg">"Tour {game.seed} is complete"</p>
+        <h1>"You scored {wording.seconds(score)}"</h1>
+      } else {
+        <p class="leg">"{wording.leg_name(leg)}, on road {game.run.seed}"</p>
+        <h1>{wording.headline(game.run.race, ending)}</h1>
+        <p>{wording.summary(game.run.race, ending)}</p>
+      }
     </hgroup>
     <div class="row">
       if @next_leg is some(next) {
@@ -82,7 +88,11 @@ view LegResult(leg: Leg, ending: Ending) {
       <button class="ghost" on.click={game.show_title()}>"Menu"</button>
     </div>
   </header>
-  if @after is some(tour) and @next_leg is some(next) {
-    <Handover leg={leg} race={game.run.race} next={next} setup={tour.setup()}/>
+  if @after is some(tour) {
+    if @next_leg is some(next) {
+      <Handover leg={leg} race={game.run.race} next={next} setup={tour.setup()}/>
+    } else {
+      <Finale tour={tour}/>
+    }
   }
 }
