@@ -1,5 +1,7 @@
-// The ticket's drivings of tour 1779, which the tests of the rules and of the page share.
+// Ways to drive a tour, which the tests of the rules and of the page share. The swerves are for
+// tour 1779.
 import ./ball { Steer }
+import ./pilot
 import ./run { Run }
 import ./tour { Tour }
 
@@ -31,3 +33,18 @@ pub fn driven(number: Int, swerves: [Swerve]) -> Tour {
 }
 
 pub fn whole_tour(third_leg: Swerve) -> Tour { driven(1779, [no_swerve, second_leg, third_leg]) }
+
+pub fn piloted(take start: Run) -> Run {
+  var attempt = start
+  while attempt.race.ending() is none { attempt.step(pilot.steer(attempt.race, :careful)) }
+  attempt
+}
+
+pub fn piloted_tour(number: Int) -> Tour {
+  var tour = Tour(number)
+  while tour.leg() is not none {
+    tour = tour.after(piloted(tour.next_run())) else panic("the computer lost a leg")
+  }
+
+  tour
+}

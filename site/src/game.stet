@@ -112,7 +112,7 @@ pub fn go_on() {
 // Starts the race or the leg that's on the screen, or starts it again.
 pub fn start() {
   reset()
-  if @tour is none { ghost.summon(@seed) }
+  if @leg is some(leg) { ghost.summon_for_leg(@seed, leg) } else { ghost.summon(@seed) }
   count_down()
 }
 
@@ -190,7 +190,7 @@ fn race_on() {
   if @run.race.ball.motion == :falling(0) { sound.fall() }
   ending = @run.race.ending() else return
   sound.ending(ending)
-  if @tour is none { ghost.note(@run) }
+  if @tour is some(tour) { ghost.note_leg(tour, @run) } else { ghost.note(@run) }
   @phase = :ending(ending_ticks)
 }
 

@@ -5,14 +5,23 @@ import ./ball { Ball }
 import ./records { Records }
 import ./road { Seed }
 import ./run { Run }
+import ./tour { Leg, Tour }
+import ./tour_records { TourRecords }
 
 live saved = storage.slot("best-runs", Records {}, on.outside_change: restore_finish())
 
+// Tours have a slot of their own, so that a tab with an older version of the page can't drop them.
+live saved_tours = storage.slot("best-tours", TourRecords {}, on.outside_change: restore_tour())
+
 // This tab's latest finish, until it's seen what the next save from another tab did to it.
 var unconfirmed: Run? = none
+var unconfirmed_tour: Tour? = none
 
 // The best time on this road as the latest race ended, before that race was counted.
 pub var ticks_to_beat: Int? = none
+
+// The same for the best score on this tour, as the latest leg ended.
+pub var score_to_beat: Int? = none
 
 // The best run as it was when this race began. Another tab may have beaten it since.
 var rival: Run? = none
@@ -38,6 +47,28 @@ pub fn restore_finish() {
   if @saved.found is not none { @saved.change(it => it.note(finish)) }
 }
 
+pub fn best_score(number: Seed) -> Int? { @saved_tours.value.best_score(number) }
+
+// `attempt` is a try at the tour's next leg.
+pub fn note_leg(tour: Tour, attempt: Run) {
+  @saved_tours.read_again()
+  @score_to_beat = best_score(tour.number)
+  after = tour.after(attempt) else return
+  if after.score() is none { return }
+  @saved_tours.change(it => it.note(after))
+  @unconfirmed_tour = after
+}
+
+pub fn restore_tour() {
+  tour = @unconfirmed_tour.take() else return
+  if @saved_tours.found is not none { @saved_tours.change(it => it.note(tour)) }
+}
+
+pub fn summon_for_leg(number: Seed, leg: Leg) {
+  @rival = @saved_tours.value.best(number).map(best => best.finishes[Int(leg)])
+  rewind()
+}
+
 pub fn summon(seed: Seed) {
   @rival = @saved.value.best(seed)
   rewind()
@@ -49,7 +80,7 @@ pub fn dismiss() {
 }
 
 pub fn rewind() {
-  @so_far = @rival.map(best => Run(best.seed))
+  @so_far = @rival.map(best => Run(best.seed, setup: best.setup))
   stand_still()
 }
 

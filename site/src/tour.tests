@@ -1,7 +1,7 @@
 import ./drivings {
-  driven, no_swerve, quick_third_leg, rich_third_leg, second_leg, try_leg, whole_tour,
+  driven, no_swerve, piloted, piloted_tour, quick_third_leg, rich_third_leg, second_leg, try_leg,
+  whole_tour,
 }
-import ./pilot
 import ./wording { seconds }
 
 fn counts(race: Race) -> List<Int> { Color.all.map(color => Int(race.road.urn.count(color))) }
@@ -68,12 +68,6 @@ test "prizes don't put off the sunset of their own leg" {
   expect tour.after(lost) is none
 }
 
-fn piloted(take start: Run) -> Run {
-  var attempt = start
-  while attempt.race.ending() is none { attempt.step(pilot.steer(attempt.race, :careful)) }
-  attempt
-}
-
 test "a finish on another road, or with another urn or clock, isn't a finish of the leg" {
   tour = driven(1779, [no_swerve])
   earned = tour.setup()
@@ -90,11 +84,7 @@ test "a finish on another road, or with another urn or clock, isn't a finish of 
 }
 
 test "the same tour and driving give the same roads and score" {
-  var tour = Tour(each(1, 7, 99_999_999))
-  while tour.leg() is not none {
-    tour = tour.after(piloted(tour.next_run())) else panic("the computer lost a leg")
-  }
-
+  tour = piloted_tour(each(1, 7, 99_999_999))
   var again = Tour(tour.number)
   for finish in tour.finishes {
     var attempt = again.next_run()

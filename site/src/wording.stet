@@ -44,10 +44,24 @@ pub fn standing(race: Race, best_ticks: Int?) -> Text {
     }
 
   if has_finished and race.ticks < best {
-    "A new best, by {as_seconds(hundredths_in(best) - hundredths_in(race.ticks))}!"
+    new_best(race.ticks, best)
   } else {
     "Your best is {seconds(best)}."
   }
+}
+
+// `score` is none unless the tour is complete. `best_score` leaves this tour out.
+pub fn tour_standing(score: Int?, best_score: Int?) -> Text {
+  match (score, best_score) {
+    (none, none) => "You haven't finished this tour yet."
+    (some(_), none) => "Your first finish of this tour. Next time, you race its ghost."
+    (some(ticks), some(best)) if ticks > best => new_best(ticks, best)
+    (_, some(best)) => "Your best score is {seconds(best)}."
+  }
+}
+
+fn new_best(ticks: Int, old_best: Int) -> Text {
+  "A new best, by {as_seconds((hundredths_in(ticks) - hundredths_in(old_best)).abs())}!"
 }
 
 pub fn distance(race: Race) -> Text { "{race.ball.row()} of {course_rows} rows" }

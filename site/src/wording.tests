@@ -58,3 +58,13 @@ test "a new best's margin is the old time less the new, as they're shown" {
     expect time + figure_in(standing(race, best)) == figure_in(seconds(best))
   }
 }
+
+test tour_standing {
+  none, none => "You haven't finished this tour yet."
+  none, 432  => "Your best score is 10.80 s."
+  0, none    => "Your first finish of this tour. Next time, you race its ghost."
+  432, 432   => "Your best score is 10.80 s."
+  432, 450   => "Your best score is 11.25 s."
+  450, 432   => "A new best, by 0.45 s!"
+  434, 433   => "A new best, by 0.03 s!"
+}

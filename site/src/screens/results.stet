@@ -35,7 +35,7 @@ pub view Results(ending: Ending) {
           if game.tour is none {
             "Road {game.seed}. {wording.standing(game.run.race, ghost.ticks_to_beat)}"
           } else {
-            "Tour {game.seed}."
+            "Tour {game.seed}"
           }
         </p>
         <button class="ghost" on.click={await copy_link()}>
@@ -74,6 +74,7 @@ view LegResult(leg: Leg, ending: Ending) {
         <h1>{wording.headline(game.run.race, ending)}</h1>
         <p>{wording.summary(game.run.race, ending)}</p>
       }
+      <p class="standing">{wording.tour_standing(@after?.score(), ghost.score_to_beat)}</p>
     </hgroup>
     <div class="row">
       if @next_leg is some(next) {

@@ -57,6 +57,7 @@ view StartForm() {
   live is_tour = game.tour is not none
   live noun = if @is_tour { "tour" } else { "road" }
   live best_ticks = ghost.best_ticks(game.seed)
+  live best_score = ghost.best_score(game.seed)
 
   fn type_number(text: Str) {
     @typed = text
@@ -98,8 +99,19 @@ view StartForm() {
     </div>
     if not @is_valid {
       <p class="hint danger" role="alert">"A {@noun} is a whole number from 1 to 99999999."</p>
-    } else if not @is_tour and @best_ticks is some(best) {
-      <p class="hint">"Your best here is {wording.seconds(best)}. Its ghost will race you."</p>
+    } else {
+      if @best_score is some(best) {
+        <p class="hint">"Your best score on tour {game.seed} is {wording.seconds(best)}."</p>
+      }
+      if @best_ticks is some(best) {
+        <p class="hint">
+          if @is_tour {
+            "Your best single race on road {game.seed} is {wording.seconds(best)}."
+          } else {
+            "Your best here is {wording.seconds(best)}. Its ghost will race you."
+          }
+        </p>
+      }
     }
   </form>
 }
