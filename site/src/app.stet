@@ -15,7 +15,14 @@ import ./sound
 const config = site.Config { base: "./" }
 
 // Bests are saved in one file, and a new one only comes from `race_on`, where the player steers.
-claim never uses Storage.set except [ghost.note, ghost.restore_finish, ghost.note_leg, ghost.restore_tour, sound.toggle]
+claim never uses Storage.set except [
+  ghost.note,
+  ghost.restore_finish,
+  ghost.note_leg,
+  ghost.restore_tour,
+  sound.toggle,
+]
+
 claim never uses ghost.note except [game.race_on]
 claim never uses ghost.note_leg except [game.race_on]
 

@@ -28,7 +28,10 @@ pub fn try_leg(tour: Tour, swerve: Swerve) -> Run {
 
 pub fn driven(number: Int, swerves: [Swerve]) -> Tour {
   var tour = Tour(number)
-  for swerve in swerves { tour = tour.after(try_leg(tour, swerve)) else panic("the leg was lost") }
+  for swerve in swerves {
+    tour = tour.after(try_leg(tour, swerve)) else panic("the leg was lost")
+  }
+
   tour
 }
 

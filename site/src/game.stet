@@ -41,10 +41,13 @@ pub var seed: Seed = @tour?.number else number_in_address("road") else seeds.of_
 pub var run = Run(@seed)
 pub var tosses: List<Toss> = []
 
-// The road that's raced is the one that was chosen, or its tour's next leg with what that has earned.
+// The road that's raced is the one that was chosen, or its tour's next leg with what that has
+// earned.
 tested claim match @tour {
   none => @run.seed == @seed and @run.setup == Setup {}
-  some(chosen) => chosen.number == @seed and @run.seed == chosen.leg()?.road(@seed) and @run.setup == chosen.setup()
+  some(chosen) => chosen.number == @seed
+    and @run.seed == chosen.leg()?.road(@seed)
+    and @run.setup == chosen.setup()
 }
 
 // A ghost is on that road too, and keeps to the player's clock until it has finished.

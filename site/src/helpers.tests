@@ -65,7 +65,9 @@ pub fn gauges_for(model: Race) -> List<Text> {
 // the ticket's. So `swerve_in_leg` runs the countdown at another rate.
 const leg_frame_rate = 4
 
-pub fn open_tour(number: Int) -> BrowserTab { open_game(frame_rate: leg_frame_rate, address: "/?tour={number}") }
+pub fn open_tour(number: Int) -> BrowserTab {
+  open_game(frame_rate: leg_frame_rate, address: "/?tour={number}")
+}
 
 // Call this as a leg's countdown begins. It returns when the swerve is over.
 pub fn swerve_in_leg(tab: BrowserTab, swerve: Swerve) {

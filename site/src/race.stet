@@ -3,7 +3,7 @@ import ./ball { Ball, Bend, Steer, ticks_per_second, tile_size }
 import ./bends
 import ./color { Color }
 import ./road { Road, Seed, keeps_tiles, lanes }
-import ./urn { Bead, Urn }
+import ./urn { Bead, Memory, Urn }
 
 pub const course_rows = 240
 
@@ -13,10 +13,7 @@ pub const sight_rows = 12
 pub const seconds_allowed = 60
 
 // What a race starts with, besides its road. Only the later legs of a tour differ from the usual.
-pub data Setup {
-  remembered: List<Color> = [],
-  ticks_allowed: u32 = seconds_allowed * ticks_per_second,
-}
+pub data Setup { remembered: Memory = [], ticks_allowed: u32 = seconds_allowed * ticks_per_second }
 
 pub type Ending = finished | taken_over(Color) | sunset
 

@@ -14,7 +14,7 @@ fn drive(seed: Seed, steers: [Steer], check: fn(Race, Race), setup: Setup = Setu
 test "the urn gets one bead for each tile that the ball has been on" (
   seed: Seed,
   steers: List<Steer>,
-  remembered: List<Color>,
+  remembered: Memory,
 ) {
   var visited = Set<Int>()
   race = drive(

@@ -2,7 +2,7 @@
 // so the claims here hold whatever the rest of the page does.
 import random
 import ./color { Color }
-import ./urn { Bead, Urn, starting_beads, starting_beads_per_color }
+import ./urn { Bead, Memory, Urn, starting_beads, starting_beads_per_color }
 
 pub const lanes = 5
 
@@ -14,7 +14,7 @@ pub data Tile { color: Color, bead: Size, is_touched: Bool = false }
 // Tiles are numbered from 0, left to right and then row by row.
 pub type Road {
   pub readonly seed: Seed,
-  pub readonly remembered: List<Color>,
+  pub readonly remembered: Memory,
   pub readonly urn: Urn,
   pub readonly tiles: List<Tile>,
 }
@@ -73,7 +73,7 @@ pub spec fn keeps_beads(before: Road, after: Road) -> Bool {
     and every i, bead in before.urn.beads { after.urn.beads[i] == bead }
 }
 
-pub fn Road.new(seed: Seed, remembered: [Color] = []) -> Road {
+pub fn Road.new(seed: Seed, remembered: Memory = []) -> Road {
   Road { seed, remembered, urn: Urn(remembered: remembered), tiles: [] }
 }
 

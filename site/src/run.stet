@@ -12,6 +12,7 @@ pub type Run {
   pub readonly race: Race,
 }
   claim identical(@race, race_after(@seed, @setup, @driving))
+  claim @race.ticks_allowed == @setup.ticks_allowed and @race.road.remembered == @setup.remembered
 
 pub spec fn race_after(seed: Seed, setup: Setup, driving: [Steer]) -> Race {
   last = driving.last() else return Race(seed, setup: setup)

@@ -1,10 +1,10 @@
 // A tour: three races in a row, each of which starts with what the one before it earned.
-import ./ball { ticks_per_second }
+import ./ball { Steer, ticks_per_second }
 import ./color { Color }
 import ./memory
-import ./race { Race, Setup }
-import ./road { Seed }
-import ./run { Run }
+import ./race { Race, Setup, course_rows }
+import ./road { Seed, lanes }
+import ./run { Run, race_after }
 
 pub table Leg | number: Int | prize: Color {
   first       | 1           | :green
@@ -16,6 +16,9 @@ pub table Leg | number: Int | prize: Color {
 pub const base_ticks = 40 * ticks_per_second
 pub const ticks_per_prize = ticks_per_second / 5
 
+// No leg can win more than this, so a clock needs no cap.
+const most_prize_ticks = ticks_per_prize * course_rows * lanes
+
 const last_road = 99_999_999
 
 pub fn Leg.road(self, tour_number: Seed) -> Seed {
@@ -26,13 +29,21 @@ pub fn Leg.road(self, tour_number: Seed) -> Seed {
 }
 
 pub fn Leg.prize_tiles(self, race: Race) -> Size {
+  claim result
+    == race.road.urn.count(@prize) - 3 - race.road.remembered.count(bead => bead == @prize)
+
   race.road.tiles.count(tile => tile.is_touched and tile.color == @prize)
 }
 
 pub fn Leg.prize_ticks(self, race: Race) -> Int { ticks_per_prize * @prize_tiles(race) }
 
 // The ticks that this race banks, if it's a finish.
-pub fn Leg.banked(self, race: Race) -> Int { race.ticks_left() + @prize_ticks(race) }
+pub fn Leg.banked(self, race: Race) -> Int {
+  claim result == bank_of(race, Int(self))
+  claim 0 <= result <= race.ticks_allowed + most_prize_ticks
+
+  race.ticks_left() + @prize_ticks(race)
+}
 
 // The rule of banking, for claims. It's kept apart from the code above, so that a slip in one can't
 // change both. It counts the beads that were dropped, and there are 8 ticks in 0.2 s.
@@ -58,6 +69,7 @@ pub type Tour { pub readonly number: Seed, pub readonly finishes: List<Run> }
     finish.race.ending() == :finished
       and finish.seed == Leg.all[i].road(@number)
       and is_earned(finish.setup, @finishes[..i])
+      and finish.setup.ticks_allowed <= 60 * 40 + i * (base_ticks + most_prize_ticks)
   }
 
 pub fn Tour.new(number: Seed) -> Tour { Tour { number, finishes: [] } }
@@ -68,6 +80,12 @@ pub fn Tour.leg(self) -> Leg? { Leg.all.get(@finishes.size) }
 // What that leg starts with.
 pub fn Tour.setup(self) -> Setup {
   claim is_earned(result, @finishes)
+  claim result.ticks_allowed >= base_ticks
+  claim every color: Color {
+    2 * result.remembered.count(bead => bead == color) <= result.remembered.size
+  }
+
+  claim never panics
 
   previous = @finishes.last() else return Setup {}
   Setup {
@@ -110,4 +128,35 @@ pub fn Tour.score(self) -> Int? {
   claim result == if @finishes.size == 3 { some(bank_of(@finishes[2].race, 2)) } else { none }
 
   Leg.third.banked((try @finishes.get(2)).race)
+}
+
+// What a race earns for the next leg, if it's a finish.
+pub spec fn earned_by(race: Race, leg_index: Int) -> Setup? {
+  if race.ending() != :finished { return none }
+  Setup {
+    remembered: memory.remembered(race.road.urn),
+    ticks_allowed: try u32.of(40 * 40 + bank_of(race, leg_index)),
+  }
+}
+
+// The score that three legs' driving gives, if it finishes them all.
+pub spec fn score_after(number: Seed, first: [Steer], second: [Steer], third: [Steer]) -> Int? {
+  one = race_after(Leg.first.road(number), Setup {}, first)
+  two = race_after(Leg.second.road(number), try earned_by(one, 0), second)
+  three = race_after(Leg.third.road(number), try earned_by(two, 1), third)
+  if three.ending() == :finished { bank_of(three, 2) } else { none }
+}
+
+pub proof fn score_follows_from_driving(tour: Tour) {
+  require tour.finishes.size == 3
+
+  spec legs = tour.finishes
+  claim tour.score() == score_after(tour.number, legs[0].driving, legs[1].driving, legs[2].driving)
+}
+
+pub proof fn same_driving_gives_same_tour(one: Tour, other: Tour) {
+  require one.number == other.number and one.finishes.size == 3 and other.finishes.size == 3
+  require every i in 0..3 { one.finishes[i].driving == other.finishes[i].driving }
+  claim every i in 0..3 { identical(one.finishes[i].race, other.finishes[i].race) }
+  claim one.score() == other.score()
 }

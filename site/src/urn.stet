@@ -3,6 +3,10 @@ import ./color { Color }
 
 pub const starting_beads_per_color = 3
 pub const starting_beads = 4 * starting_beads_per_color
+pub const remembered_beads = 12
+
+// The beads that a leg of a tour remembers from the one before it. Other races have none.
+pub type Memory = List<Color> where it.size <= remembered_beads
 
 // `tile` is the number of the tile that dropped this bead. Starting and remembered beads have none.
 pub data Bead { color: Color, tile: Size? = none }
@@ -12,7 +16,7 @@ pub type Urn { pub readonly beads: List<Bead> }
   claim @beads.size >= starting_beads
 
 // The usual beads, followed by any that are remembered from an earlier leg of a tour.
-pub fn Urn.new(remembered: [Color] = []) -> Urn {
+pub fn Urn.new(remembered: Memory = []) -> Urn {
   claim result.beads.size == starting_beads + remembered.size
   claim every color: Color {
     result.count(color) == starting_beads_per_color + remembered.count(bead => bead == color)

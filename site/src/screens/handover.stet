@@ -9,7 +9,9 @@ pub view Handover(leg: Leg, race: Race, next: Leg, setup: Setup) {
     <section class="memory">
       <h2>"Leg {next.number}'s urn will remember"</h2>
       <div class="beads" aria-hidden="true">
-        for i, color in setup.remembered key i { <span style.background-color={color.paint}></span> }
+        for i, color in setup.remembered key i {
+          <span style.background-color={color.paint}></span>
+        }
       </div>
       <p><b>{wording.tally(setup.remembered)}</b> ", on top of the usual three of each."</p>
     </section>
