@@ -77,11 +77,12 @@ ends it. Times are kept in fortieths of a second, and shown rounded down to hund
 
 ## The rules that it keeps
 
-These are proved, for every seed and all driving:
+These are proved, for every seed and all driving, in a single race and in each leg of a tour:
 
 - **Each tile touched adds exactly one bead, once.** The urn always holds three beads of each color,
-  and one more of a tile's color for each tile that's been touched. Each tick touches the tile under
-  the center of the rolling ball, and no other. A bead that's in the urn never changes or leaves.
+  any that the leg remembers, and one more of a tile's color for each tile that's been touched. Each
+  tick touches the tile under the center of the rolling ball, and no other. A bead that's in the urn
+  never changes or leaves.
 - **New tiles are drawn with the urn's current odds.** A tile takes the color of a bead that's picked
   from the urn as it is in that tick, and as many picks give a color as the urn has beads of it. A
   color's percentage is that share, to the nearest whole number. That each pick is equally likely is
@@ -89,7 +90,8 @@ These are proved, for every seed and all driving:
 - **Tiles never change.** Once laid, a tile stays, and keeps its color and the bead that it came from.
   The road is always laid 12 rows ahead of the ball, or to the finish, and no further.
 - **The same seed and driving give the same road,** and the same whole race, within one version of
-  the game. Driving means the steer that's held in each tick, of which there are 40 a second.
+  the game. The same tour and driving give the same three races and score. Driving means the steer
+  that's held in each tick, of which there are 40 a second.
 - **The ball moves by the steer that's held, the color under it and its row's bend.** In each tick:
   - Unless it's falling, it moves forward, and ends up further left or right if it's steered that way.
   - A bend never pulls it inward. No color leaves it faster than red does, and on a straight, none
@@ -99,13 +101,25 @@ These are proved, for every seed and all driving:
 
   How strong these effects are, and how the bends are laid out, is only tested.
 - **A race ends in a takeover exactly when a color has more than half of the beads.** Otherwise it's
-  finished once the ball is past the last row, or else lost when the time is up. Nothing in a race
-  changes after that, and neither starting one nor running a tick of it can panic.
-- **A best never gets worse.** A run is kept exactly when it's the first finish on its road or a
-  faster one, and it reads back as the same race. Other roads' bests are left alone. Saved text only
+  finished once the ball is past the last row, or else lost when its time is up, which nothing in the
+  race can put off. Nothing changes after that, and neither starting a race nor running a tick of it
+  can panic.
+- **A road's best never gets worse.** A run is kept exactly when it's the first finish on its road or
+  a faster one, and it reads back as the same race. Other roads' bests are left alone. Saved text only
   counts if it really reaches the finish. The proof stops short of the browser's storage.
+- **A leg starts with exactly what the last one's finish earned.** It's on the tour's next road, with
+  the remembered beads and the clock that Tours describes, and it's never taken over or out of time at
+  the start. A try moves the tour on exactly when it finishes that leg, from that start. The score is
+  what leg 3 banks. That the page passes on the latest try, and no other, is only tested.
+- **Twelve beads are remembered,** in the order of the colors. Each color gets its exact share, rounded
+  up or down, and those that are rounded up have the largest remainders, with ties in that order.
+- **A tour's best never gets worse.** A tour's driving is kept exactly when it's complete, and is the
+  first or scores more, and it reads back with the same score. Other tours' bests are left alone.
+  Saved text only counts if it really finishes all three legs, each from what the one before it
+  earned. This too stops short of the browser's storage.
 - **The chart's family tree is right.** A tile is marked as descending from some rows exactly when
-  its bead was dropped in them, or by a tile that descends from them.
+  its bead was dropped in them, or by a tile that descends from them. A remembered bead comes from no
+  rows.
 - **So are its sums.** Its stretches run 20 rows at a time, up to the last row that was touched. For
   each, it counts the tiles of each color that were touched there, and the tiles that descend from
   it, with their percentage of the road that was laid. At each row, a ribbon's share is its color's
@@ -113,9 +127,9 @@ These are proved, for every seed and all driving:
   stretch. Turning those into words and pixels is only tested.
 - **A road's number reads back as the same road.** Putting it in the address is only tested.
 
-The compiler also checks that a race is only offered as a best by the code that reads the player's
-steering. That this code never runs for the race behind the title is only tested. The proofs rely on
-Stet's own claims about its libraries, and on its model of pages.
+The compiler also checks that a race or a leg is only offered as a best by the code that reads the
+player's steering. That this code never runs for the race behind the title is only tested. The proofs
+rely on Stet's own claims about its libraries, and on its model of pages.
 
 These are only tested:
 
@@ -123,21 +137,26 @@ These are only tested:
   on. published.tests pins seven whole races, one of them from a saved best that the page also
   replays, and the bends of roads 1 to 2000. So a change to the handling, the bends, the draws or the
   course's length fails there, and would cost people their bests. Roads use only those calls of
-  Stet's generator that it promises to keep the same.
+  Stet's generator that it promises to keep the same. tour.tests pins tours 1779 and 60 likewise.
 - That picks are even, for urns of 12 to 400 beads, and unrelated to their neighbors'.
 - The balance. On roads 1 to 20, a computer driver that always takes red nearly always loses to it,
   one that swerves in time nearly always finishes, and one that never steers hardly ever does. A
   search, which isn't among the tests, found a finish on each of roads 1 to 99999 and on each day's
-  road from 2027 to 2036. No person has tried the difficulty.
+  road from 2027 to 2036. The computer also completes tours 1, 7, 36, 1779 and 99999999, but nothing
+  shows that every tour can be completed. No person has tried the difficulty.
 - What's shown. Page tests drive races, and read back the gauges, the clock, the painted tiles and
-  beads, a touched tile's outline, the ghost, and the chart's figures and some of its pixels.
-- That the race and its ghost are on the chosen road, and that the ghost keeps to the player's clock.
-  Those are tested claims, which the page tests check as they run.
+  beads, a touched tile's outline, the ghost, and the chart's figures and some of its pixels. They
+  drive whole tours too, and read back each countdown, the prize time, what's handed on and the end.
+- That the race and its ghost are on the chosen road, that a leg on the screen has the urn and clock
+  that its tour gives it, and that the ghost keeps pace with the player's clock. Those are tested
+  claims, which the page tests check as they run.
+- That a leg's ghost has its own urn and clock, and that tours and roads don't count toward each
+  other's bests.
 - Keys on any layout, touch and pausing. The frame rate has no effect on a race while the steer stays
   the same, except that below four frames a second, the race slows down.
-- Saving bests in the browser, and what the results say about them. That includes two tabs that
-  finish at the same moment, where the one whose save is written over saves again. A browser that's
-  killed may lose its last minute of saves.
+- Saving bests in the browser, for roads and for tours, and what the results say about them. That
+  includes two tabs that finish at the same moment, where the one whose save is written over saves
+  again. A browser that's killed may lose its last minute of saves.
 
 No test listens to the sound or looks at the scenery. Leaving the window pauses a race, but only
 hiding its tab is tested.
@@ -149,12 +168,14 @@ It's all in site/src.
 | Files | What they hold |
 |-|-|
 | color, urn, road, bends, ball, race, run | The rules and their claims, with no vars or views |
-| story, records, wording, seeds, keys, pilot | The chart's sums, best runs, sentences, road numbers, what keys ask for and the computer driver |
+| tour, memory | The rules of a tour, and its remembered beads |
+| story, records, tour_records, wording, seeds, keys, pilot | The chart's sums, best runs and tours, sentences, road numbers, what keys ask for and the computer driver |
 | proofs/ | Lemmas for the chart's claims |
 | published.tests, golden/ | Races as they were first published |
 | game, controls, keyboard, ghost, sound | The page's state, and what a key does to it |
 | picture/ | What's painted on the canvases |
 | app, screens/ | The markup |
 
-The page uses Stet's look, icons, dialog and toasts. It leaves out widgets/shortcuts, which runs
-commands on a press: steering needs keys that are held, and the same handler covers the other three.
+The page uses Stet's look, icons, dialog, toasts and data table. It leaves out widgets/shortcuts,
+which runs commands on a press: steering needs keys that are held, and the same handler covers the
+other three.
