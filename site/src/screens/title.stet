@@ -30,7 +30,7 @@ pub view Title() {
         " before sunset. You'll need red, but if any color fills "
       } else {
         "Finish " <b>"roads {wording.listed(Leg.all.map(leg => "{leg.road(game.seed)}"))}"</b>
-        ", each before sunset. Your urn and spare time carry on. If any color fills "
+        ". Your urn and spare time carry on. If any color fills "
       }
       <b>"more than half the urn"</b> ", it takes over and you lose."
     </p>
