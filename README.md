@@ -13,13 +13,11 @@ It's written in Stet, whose pages are experimental. It has been tried only in Ch
 
 ## Open questions
 
-The ticket for tours leaves these open. Neither bears on a score or a saved best.
-
-- **Can a player go back to an earlier leg?** "Any leg can be raced again" is taken to mean the leg
-  that's being raced or has just ended, as with R. After going on, the only way back is to start the
-  tour over. The alternative is a button for each earlier leg.
-- **Is a best forgotten with the try that set it?** It isn't. A score is saved as leg 3 finishes, and
-  stays if that leg is then raced again, since a best never gets worse.
+- **Should a take-back undo the road and the urn too?** It doesn't. The ticket names the ball, the
+  clock and the ghost, and SPEC.md says that tiles already visible never change, and that each tile
+  touched adds one bead, once. Undoing them would redraw tiles that the player has seen, as soon as
+  the bend was driven another way. So a take-back mends a fall, but not an urn that's near a takeover.
+  The ticket's cases come out the same either way.
 
 ## Decisions
 
@@ -32,6 +30,10 @@ The owner has settled these. Changing any of the first three would alter races o
 - **Not every road needs swerving.** About one in 23 can be finished with no steering, such as road 36.
 - **The handling won't be tuned,** so bests carry no version.
 - **Steering is read once a frame.** On a slow device, a short tap can be missed or stretched.
+- **A player can't go back to an earlier leg of a tour.** Only the leg that's being raced or has just
+  ended can be raced again. After going on, the only way back is to start the tour over.
+- **A tour's best isn't forgotten with the try that set it.** A score is saved as leg 3 finishes, and
+  stays if that leg is then raced again.
 
 ## How to play
 
@@ -52,6 +54,18 @@ that those tiles dropped, and so on.
 Each road has a number, which is its seed, and `?road=7` opens road 7. Without one you get the road
 of the day, by the date in UTC. Your best finish on each road is kept in the browser, and races you
 as a ghost, which has an urn of its own.
+
+### Take-backs
+
+In a single race, B or the "Take back" button puts the ball back exactly as it was three seconds
+earlier on the race's clock, or on the start line in the first three seconds. The clock and the ghost
+go back with it, and a countdown follows. A race has three, and they work only while you're racing.
+Holding the key uses just one. Tours have none.
+
+- **The road remembers.** Every tile that was laid stays, and so does every bead. A tile that you
+  cross again drops no second bead, and no new row is drawn until you get further than you had been.
+- **A race with a take-back is practice.** It never sets or changes a best. Its results say how many
+  it used. The chart counts every bead, and its line is the one that you drove in the end.
 
 ### Tours
 
