@@ -190,6 +190,9 @@ It's all in site/src.
 | picture/ | What's painted on the canvases |
 | app, screens/ | The markup |
 
-The page uses Stet's look, icons, dialog, toasts and data table. It leaves out widgets/shortcuts,
-which runs commands on a press: steering needs keys that are held, and the same handler covers the
-other three.
+The page uses Stet's look, icons, dialog and toasts. It leaves out two parts:
+
+- widgets/shortcuts runs commands on a press. Steering needs keys that are held, and the same handler
+  covers the others.
+- extra/data_table brings in the opt-out `markup.attribute_text` as soon as it's imported. The owner
+  doesn't want that, and package.stet forbids it, so the table of legs is a plain one.

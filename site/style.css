@@ -91,10 +91,8 @@ main { --title-width: min(28rem, 52vw); }
 .sheet h1 { font-size: clamp(1.8rem, 6vmin, 2.8rem); }
 
 .legs { padding: 0.25rem clamp(0.5rem, 2.5vw, 1rem) 0.7rem; border-radius: var(--radius); background: #ffffff0f; }
-.legs :is(div, table, thead, tr, th, td) { border-color: #5d5296; background: none; }
-.legs :is(th, td) { height: auto; padding: 0.4rem 0; }
-
-/* The table asks for 120 pixels a column, which would scroll sideways on a phone. */
-.legs table { min-width: 0 !important; }
-.legs th { color: var(--soft-ink); }
+.legs table { width: 100%; table-layout: fixed; }
+.legs :is(th, td) { padding: 0.4rem 0; border-color: #5d5296; }
+.legs :is(th, td):not(:first-child) { text-align: end; font-variant-numeric: tabular-nums; }
+.legs th { border: none; color: var(--soft-ink); box-shadow: 0 1px #79787f; }
 .legs td:last-child { font-weight: 700; }

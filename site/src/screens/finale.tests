@@ -26,6 +26,7 @@ test "the end of a tour shows the score, each leg's figures, and their ribbons s
   wait_for_results(tab)
   expect tab.texts(css(".results h1")) == ["You scored 10.80 s"]
   expect tab.texts(css("header button")) == ["Race this leg again", "Start the tour over", "Menu"]
+  expect tab.texts(css("th")) == ["Leg", "Time", "Prize tiles", "Banked"]
   expect tab.texts(css("tbody td")).chunks(4).map(cells => cells.join(", ")) == [
     "1, 52.85 s, 68 green, 20.75 s",
     "2, 52.80 s, 45 blue, 16.95 s",
