@@ -63,3 +63,86 @@ test "remembered beads count toward a takeover" {
 }
 
 expect tiles_to_takeover(Urn(), :red) == 7
+
+// Drives for this many ticks, or to the end of the race.
+fn hold(edit race: Race, steer: Steer, ticks: Int) {
+  for _ in 0..ticks { race.step(steer) }
+}
+
+fn straight_to(seed: Seed, ticks: Int) -> Race {
+  var race = Race(seed)
+  hold(edit race, :straight, ticks)
+  race
+}
+
+test "a take-back goes back three seconds on the clock, or to the start" {
+  (from, to) = each((0, 0), (1, 0), (119, 0), (120, 0), (121, 1), (800, 680))
+  var race = straight_to(36, from)
+  race.take_back()
+  expect (race.ticks, race.ball) == (to, straight_to(36, to).ball)
+  expect race.is_practice() and race.take_backs_left() == 2
+}
+
+test "a take-back does nothing once three are used, or the race has ended" {
+  var spent = straight_to(36, 800)
+  for _ in 0..3 { spent.take_back() }
+  expect spent.ticks == 440
+
+  var race = each(spent, straight_to(36, 2400), straight_to(571, 2400), straight_to(7, 2400))
+  before = copy race
+  race.take_back()
+  expect race == before
+}
+
+test "the same line after a take-back drops no second beads, and builds the same road" {
+  var race = straight_to(36, 800)
+  race.take_back()
+  hold(edit race, :straight, 120)
+  expect race.road == straight_to(36, 800).road
+  hold(edit race, :straight, 2400)
+  expect race.ending() == :finished and race.ticks == 2273
+  expect Color.all.map(color => race.road.urn.count(color)) == [79, 47, 49, 42]
+}
+
+test "another line after a take-back adds beads, but changes no tile that was seen" {
+  seen = straight_to(36, 800).road
+  var race = straight_to(36, 800)
+  race.take_back()
+  hold(edit race, :left, 20)
+  hold(edit race, :straight, 200)
+  expect race.road.rows() > seen.rows() and race.ending() is none
+  expect race.road.tiles[..seen.tiles.size].map(tile => tile.color)
+    == seen.tiles.map(tile => tile.color)
+  expect race.road.urn.beads[..seen.urn.beads.size] == seen.urn.beads
+  expect race.road.urn.beads[seen.urn.beads.size..].any(bead => (bead.tile else 999) / 5 < 80)
+}
+
+// Each move holds a steer for some ticks, and may then take back.
+test "with any take-backs, a race follows a plain record of the ball and its tiles" (
+  seed: Seed,
+  moves: List<(Steer, u8, Bool)>,
+) {
+  var race = Race(seed), ball_at = Map<Int, Ball>(), visited = Set<Int>()
+  var clock = 0, used = 0, furthest = 0
+  for (steer, ticks, takes_back) in moves {
+    for _ in 0..ticks {
+      if race.ending() is not none { return }
+      ball = copy race.ball
+      ball_at[clock] = ball
+      if ball.motion == :rolling { visited.add(ball.along / 10_000 * 5 + ball.across / 10_000) }
+      race.step(steer)
+      clock += 1
+      furthest = max(furthest, race.ball.row())
+    }
+
+    ball_at[clock] = race.ball
+    if takes_back {
+      if used < 3 and race.ending() is none { (used, clock) = (used + 1, max(clock - 120, 0)) }
+      race.take_back()
+    }
+
+    expect race.ticks == clock and race.take_backs == used and ball_at.get(clock) == race.ball
+    expect race.road.rows() == min(furthest + 13, 240)
+    expect race.road.urn.beads.size == 12 + visited.size
+  }
+}
