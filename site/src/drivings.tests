@@ -43,6 +43,14 @@ pub fn piloted(take start: Run) -> Run {
   attempt
 }
 
+// The computer finishes this run, after going back to the start line once.
+pub fn practiced(take start: Run) -> Run {
+  var attempt = start
+  attempt.step(:straight)
+  attempt.take_back()
+  piloted(attempt)
+}
+
 pub fn piloted_tour(number: Int) -> Tour {
   var tour = Tour(number)
   while tour.leg() is not none {

@@ -26,17 +26,20 @@ pub fn Records.best(self, seed: Seed) -> Run? {
   if best.race.ending() == :finished { best } else { none }
 }
 
-// Keeps this run if it's the first finish on its road, or the fastest.
+// Keeps this run if it's the first finish on its road, or the fastest. Practice doesn't count.
 pub fn Records.note(edit self, attempt: Run) {
   require attempt.setup == Setup {}
   spec before = (old self).finish_on(attempt.seed)
   spec is_record = attempt.race.ending() == :finished
+    and attempt.taken_back_at.is_empty()
     and not (before is some(best) and best.ticks <= attempt.race.ticks)
   claim if is_record {
     identical(@finish_on(attempt.seed), some(attempt.race))
   } else {
     identical(self, old self)
   }
+
+  claim if attempt.race.take_backs > 0 { identical(self, old self) }
 
   // No road loses its best or gets a slower one, and other roads' bests aren't touched at all.
   claim every seed: Seed {
@@ -49,7 +52,7 @@ pub fn Records.note(edit self, attempt: Run) {
     seed == attempt.seed or @drivings.get("{seed}") == (old @drivings).get("{seed}")
   }
 
-  if attempt.race.ending() != :finished { return }
+  if attempt.race.ending() != :finished or attempt.race.is_practice() { return }
   if @best(attempt.seed) is some(best) and best.race.ticks <= attempt.race.ticks { return }
   @drivings["{attempt.seed}"] = letters_for(attempt.driving)
 }

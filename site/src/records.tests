@@ -1,3 +1,4 @@
+import ./drivings { practiced }
 import ./pilot
 
 // The computer drives road 7, after dawdling for some ticks at the start.
@@ -27,6 +28,17 @@ test "a lost race is no record, however short it was" {
   records.note(attempt(0))
   records.note(attempt(0, style: :greedy))
   expect records.best(7) == attempt(0)
+}
+
+test "a practice finish neither sets a best nor beats one" {
+  practice = practiced(Run(7))
+  expect practice.race.ending() == :finished and practice.race.ticks < attempt(400).race.ticks
+
+  var records = Records {}
+  if each(false, true) { records.note(attempt(400)) }
+  before = copy records
+  records.note(practice)
+  expect records == before
 }
 
 test "saved driving that doesn't finish is ignored, and can be beaten" {

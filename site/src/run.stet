@@ -1,22 +1,42 @@
-// A race, together with the driving that led to it. A seed, a setup and some driving are all that's
-// needed to get the same race again, which is how best times and their ghosts work.
+// A race, together with the driving that led to it. A seed, a setup, some driving and any
+// take-backs are all that's needed to get the same race again, which is how best times and their
+// ghosts work.
 import ./ball { Steer }
 import ./race { Race, Setup }
 import ./road { Seed }
 
-// `driving` has the steer that was held in each tick.
+// `driving` has the steer that was held in each tick, even one that was later taken back. Each of
+// `taken_back_at` is how many of those ticks came before a take-back.
 pub type Run {
   pub readonly seed: Seed,
   pub readonly setup: Setup,
   pub readonly driving: List<Steer>,
+  pub readonly taken_back_at: List<Size> = [],
   pub readonly race: Race,
 }
-  claim identical(@race, race_after(@seed, @setup, @driving))
+  claim identical(@race, race_with_take_backs(@seed, @setup, @driving, @taken_back_at))
+  claim @race.take_backs == @taken_back_at.size
+    and every at in @taken_back_at { at <= @driving.size }
   claim @race.ticks_allowed == @setup.ticks_allowed and @race.road.remembered == @setup.remembered
 
 pub spec fn race_after(seed: Seed, setup: Setup, driving: [Steer]) -> Race {
   last = driving.last() else return Race(seed, setup: setup)
   stepped(race_after(seed, setup, driving[..driving.size - 1]), last)
+}
+
+spec fn race_with_take_backs(
+  seed: Seed,
+  setup: Setup,
+  driving: [Steer],
+  taken_back_at: [Size],
+) -> Race {
+  at = taken_back_at.last() else return race_after(seed, setup, driving)
+  if at >= driving.size {
+    taken_back(race_with_take_backs(seed, setup, driving, taken_back_at[..taken_back_at.size - 1]))
+  } else {
+    last = driving.size - 1
+    stepped(race_with_take_backs(seed, setup, driving[..last], taken_back_at), driving[last])
+  }
 }
 
 fn stepped(take before: Race, steer: Steer) -> Race {
@@ -25,26 +45,45 @@ fn stepped(take before: Race, steer: Steer) -> Race {
   race
 }
 
+fn taken_back(take before: Race) -> Race {
+  var race = before
+  race.take_back()
+  race
+}
+
 pub fn Run.new(seed: Seed, setup: Setup = Setup {}) -> Run {
   claim result.seed == seed and result.setup == setup and result.driving.is_empty()
+  claim not result.race.is_practice()
 
   Run { seed, setup, driving: [], race: Race(seed, setup: setup) }
 }
 
 pub fn Run.step(edit self, steer: Steer) {
   claim @seed == old @seed and @setup == old @setup and @driving == old @driving + [steer]
+  claim @taken_back_at == old @taken_back_at
 
   @race.step(steer)
   @driving.push(steer)
 }
 
+pub fn Run.take_back(edit self) {
+  claim @seed == old @seed and @setup == old @setup and @driving == old @driving
+  claim identical(@race, taken_back(old @race))
+
+  if not @race.can_take_back() { return }
+  @race.take_back()
+  @taken_back_at.push(@driving.size)
+}
+
 pub proof fn same_driving_gives_same_road(one: Run, other: Run) {
   require one.seed == other.seed and one.setup == other.setup and one.driving == other.driving
+  require one.taken_back_at == other.taken_back_at
   claim identical(one.race, other.race)
 }
 
 pub fn replayed(seed: Seed, driving: [Steer], setup: Setup = Setup {}) -> Run {
   claim result.seed == seed and result.setup == setup and result.driving == driving
+  claim not result.race.is_practice()
 
   var run = Run(seed, setup: setup)
   for steer in driving { run.step(steer) }

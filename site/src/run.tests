@@ -17,3 +17,13 @@ test "other driving on the same seed starts on the same tiles, and then builds a
   expect careful[..65] == idle[..65]
   expect careful[65..300] != idle[65..300]
 }
+
+test "a run notes each take-back that it's allowed, and keeps the driving that was taken back" {
+  var run = Run(36)
+  for _ in 0..4 {
+    for _ in 0..200 { run.step(:straight) }
+    run.take_back()
+  }
+
+  expect run.taken_back_at == [200, 400, 600] and run.driving.size == 800 and run.race.ticks == 440
+}

@@ -67,6 +67,7 @@ pub type Tour { pub readonly number: Seed, pub readonly finishes: List<Run> }
   claim @finishes.size <= 3
   claim every i, finish in @finishes {
     finish.race.ending() == :finished
+      and finish.race.take_backs == 0
       and finish.seed == Leg.all[i].road(@number)
       and is_earned(finish.setup, @finishes[..i])
       and finish.setup.ticks_allowed <= 60 * 40 + i * (base_ticks + most_prize_ticks)
@@ -112,14 +113,15 @@ pub fn Tour.after(self, attempt: Run) -> Tour? {
     == (@finishes.size < 3
       and attempt.seed == Leg.all[@finishes.size].road(@number)
       and is_earned(attempt.setup, @finishes)
-      and attempt.race.ending() == :finished)
+      and attempt.race.ending() == :finished
+      and attempt.race.take_backs == 0)
   claim if result is some(next) {
     next.number == @number and identical(next.finishes, @finishes + [attempt])
   }
 
   leg = try @leg()
   if attempt.seed != leg.road(@number) or attempt.setup != @setup() { return none }
-  if attempt.race.ending() != :finished { return none }
+  if attempt.race.ending() != :finished or attempt.race.is_practice() { return none }
   Tour { number: @number, finishes: @finishes + [attempt] }
 }
 

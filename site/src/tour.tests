@@ -94,3 +94,8 @@ test "the same tour and driving give the same roads and score" {
 
   expect again == tour and again.score() == tour.score()
 }
+
+test "a finish with a take-back doesn't move a tour on" {
+  practice = drivings.practiced(Tour(7).next_run())
+  expect practice.race.ending() == :finished and Tour(7).after(practice) is none
+}
