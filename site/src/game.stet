@@ -48,6 +48,7 @@ tested claim match @tour {
   some(chosen) => chosen.number == @seed
     and @run.seed == chosen.leg()?.road(@seed)
     and @run.setup == chosen.setup()
+    and not @run.race.is_practice()
 }
 
 // A ghost is on that road too, and keeps to the player's clock until it has finished.
@@ -121,6 +122,13 @@ pub fn start() {
 
 pub fn pause() {
   if @is_under_way { @phase = :paused }
+}
+
+pub fn take_back() {
+  if @phase != :racing or @tour is not none or not @run.race.can_take_back() { return }
+  @run.take_back()
+  ghost.rewind(to: @run.race.ticks)
+  count_down()
 }
 
 pub fn count_down() {

@@ -35,7 +35,7 @@ pub fn best_ticks(seed: Seed) -> Int? { Int((try @saved.value.best(seed)).race.t
 pub fn note(attempt: Run) {
   @saved.read_again()
   @ticks_to_beat = best_ticks(attempt.seed)
-  if attempt.race.ending() != :finished { return }
+  if attempt.race.ending() != :finished or attempt.race.is_practice() { return }
   @saved.change(it => it.note(attempt))
   @unconfirmed = attempt
 }
@@ -79,8 +79,11 @@ pub fn dismiss() {
   rewind()
 }
 
-pub fn rewind() {
-  @so_far = @rival.map(best => Run(best.seed, setup: best.setup))
+// Puts the ghost where it was after this many ticks.
+pub fn rewind(to: Size = 0) {
+  @so_far = @rival.map(
+    best => run.replayed(best.seed, best.driving[..min(to, best.driving.size)], setup: best.setup)
+  )
   stand_still()
 }
 

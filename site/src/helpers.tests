@@ -62,18 +62,23 @@ pub fn gauges_for(model: Race) -> List<Text> {
 }
 
 // A frame is ten ticks at this rate, and the countdown's 72 would leave each steer out of step with
-// the ticket's. So `swerve_in_leg` runs the countdown at another rate.
+// the ticket's. So `count_in` runs the countdown at another rate.
 const leg_frame_rate = 4
 
 pub fn open_tour(number: Int) -> BrowserTab {
   open_game(frame_rate: leg_frame_rate, address: "/?tour={number}")
 }
 
-// Call this as a leg's countdown begins. It returns when the swerve is over.
-pub fn swerve_in_leg(tab: BrowserTab, swerve: Swerve) {
+// Call this as a countdown begins. It returns at "go".
+pub fn count_in(tab: BrowserTab) {
   tab.set_frame_rate(20)
   wait(1800ms)
   tab.set_frame_rate(leg_frame_rate)
+}
+
+// Call this as a leg's countdown begins. It returns when the swerve is over.
+pub fn swerve_in_leg(tab: BrowserTab, swerve: Swerve) {
+  count_in(tab)
   wait(25ms * (swerve.first - 1))
   tab.key_down(swerve.steer.name)
   wait(25ms * (swerve.last - swerve.first + 1))

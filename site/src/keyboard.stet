@@ -19,6 +19,7 @@ pub fn press(event: KeyEvent) {
     :pause if game.phase == :paused => game.count_down()
     :pause => game.pause()
     :restart => game.start()
+    :take_back => game.take_back()
   }
 
   event.prevent_default()

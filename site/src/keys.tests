@@ -19,6 +19,7 @@ table promised(key: Str) -> Command? {
   "d" or "ArrowRight" => :steer(:right)
   "p" or "Escape"     => :pause
   "r"                 => :restart
+  "b"                 => :take_back
   else                => none
 }
 
@@ -29,7 +30,7 @@ fn places() -> List<Text> {
 }
 
 test "a named key does its job wherever the layout puts it, and in capitals too" {
-  key = each("a", "d", "p", "r", "ArrowLeft", "ArrowRight", "Escape")
+  key = each("a", "d", "p", "r", "b", "ArrowLeft", "ArrowRight", "Escape")
   for code in places() {
     expect command_for(KeyEvent { key, code }) == promised(key)
     if key.size == 1 {
@@ -38,7 +39,7 @@ test "a named key does its job wherever the layout puts it, and in capitals too"
   }
 }
 
-test "no other letter pauses or restarts, and those in the places of A and D steer" {
+test "no other letter pauses, restarts or takes back, and those in the places of A and D steer" {
   for letter in alphabet.bytes {
     key = "{Char(letter)}"
     if promised(key) is not none { continue }
@@ -53,6 +54,7 @@ test "no other letter pauses or restarts, and those in the places of A and D ste
 }
 
 test "a keyboard with another alphabet has the keys in QWERTY's places" {
-  (key, code) = each(("ф", "KeyA"), ("в", "KeyD"), ("з", "KeyP"), ("к", "KeyR"), ("й", "KeyQ"))
+  (key, code) =
+    each(("ф", "KeyA"), ("в", "KeyD"), ("з", "KeyP"), ("к", "KeyR"), ("и", "KeyB"), ("й", "KeyQ"))
   expect command_for(KeyEvent { key, code }) == promised(code[3..].lower_ascii())
 }

@@ -33,8 +33,17 @@ pub fn summary(race: Race, ending: Ending) -> Text {
   }
 }
 
+pub fn practice(race: Race) -> Text {
+  "Practice, with {race.take_backs.with_noun("take-back", "take-backs")}"
+}
+
 // `best_ticks` is the best time on this road, leaving out this race.
 pub fn standing(race: Race, best_ticks: Int?) -> Text {
+  if race.is_practice() {
+    best = best_ticks else return "Practice doesn't set a best."
+    return "Your best is still {seconds(best)}."
+  }
+
   has_finished = race.ending() == :finished
   best = best_ticks
     else return if has_finished {

@@ -49,6 +49,7 @@ pub view Results(ending: Ending) {
 view RaceResult(ending: Ending) {
   <header>
     <hgroup>
+      if game.run.race.is_practice() { <p class="practice">{wording.practice(game.run.race)}</p> }
       <h1>{wording.headline(game.run.race, ending)}</h1>
       <p>{wording.summary(game.run.race, ending)}</p>
     </hgroup>

@@ -3,7 +3,7 @@ import icons { Icon }
 import ../color { Color }
 import ../game
 import ../ghost
-import ../race { seconds_allowed }
+import ../race { seconds_allowed, seconds_taken_back }
 import ../seeds
 import ../tour { Leg }
 import ../wording
@@ -45,7 +45,9 @@ pub view Title() {
       <kbd>"P"</kbd>
       " pauses, and "
       <kbd>"R"</kbd>
-      " restarts."
+      " restarts. In a single race, "
+      <kbd>"B"</kbd>
+      " takes back {seconds_taken_back} seconds."
     </p>
     <p class="hint with-touch">"Hold the left or right side of the screen to steer."</p>
   </section>

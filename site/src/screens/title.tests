@@ -9,6 +9,10 @@ test "with no road in the address, or a bad one, it's the road of the day" {
   expect tab.value("Road") == "20270301"
 }
 
+test "the hint about keys names each of them" {
+  expect open_game().texts(css(".with-keys kbd")) == ["←", "→", "A", "D", "P", "R", "B"]
+}
+
 test "a typed road goes in the address, and it's the one that's raced" {
   tab = open_game()
   tab.type("Road", "4242")

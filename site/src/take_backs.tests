@@ -1,0 +1,209 @@
+// Take-backs on the page. Times are on the race's clock.
+import json
+import test_tabs { BrowserTab, becomes_true, css, wait }
+import ./helpers { count_in, gauges_for, open_game, open_tour, wait_for_results }
+import ./picture/camera { Camera }
+import ./race { Race }
+import ./records { Records }
+import ./run
+
+with test_tabs
+
+// This finishes road 7 in 51.30 s.
+const saved_best: Str = embed "golden/road-7-best.json"
+
+fn open_road(road: Int) -> BrowserTab { open_game(frame_rate: 4, address: "/?road={road}") }
+
+// Call this as a countdown begins.
+fn race_for(tab: BrowserTab, time: Duration) {
+  count_in(tab)
+  wait(time)
+}
+
+fn start_and_race_for(tab: BrowserTab, time: Duration) {
+  tab.click("Start the race")
+  race_for(tab, time)
+}
+
+fn unsteered(road: Int, ticks: Int) -> Race {
+  run.replayed(road, List.filled(ticks, :straight)).race
+}
+
+fn expect_racing(tab: BrowserTab, rows: Int, seconds: Int) {
+  expect tab.texts(css(".clock > *, .count")) == ["{seconds} s", "{rows} of 240 rows"]
+}
+
+fn expect_countdown(tab: BrowserTab, rows: Int, seconds: Int) {
+  expect tab.texts(css(".clock > *, .count")) == ["{seconds} s", "{rows} of 240 rows", "3"]
+}
+
+fn expect_practice_finish_on_road_36(tab: BrowserTab, used: Str) {
+  expect becomes_true(60s, () => tab.count(css(".verdict")) == 1)
+  expect tab.texts(css(".gauge small")) == ["79 beads", "47 beads", "49 beads", "42 beads"]
+  wait_for_results(tab)
+  expect tab.texts(css(".practice, .results h1"))
+    == ["Practice, with {used}", "Finished in 56.82 s"]
+  expect tab.texts(css(".results .hint")) == ["Road 36. Practice doesn't set a best."]
+  expect tab.count(css(".ribbons")) == 1 and tab.stored(:local, "best-runs") is none
+}
+
+test "B goes back three seconds and keeps the urn, and the finish is practice, which sets no best" {
+  set_time_limit(180s)
+  tab = open_road(36)
+  start_and_race_for(tab, 20s)
+  expect_racing(tab, 80, 40)
+  tab.press("b")
+  expect_countdown(tab, 66, 43)
+  expect tab.texts(css(".gauge")) == gauges_for(unsteered(36, 800))
+  expect_practice_finish_on_road_36(tab, "1 take-back")
+  tab.reload()
+  expect tab.value("Road") == "36" and not tab.has_text(css(".start"), "Your best")
+}
+
+test "the race after a practice starts afresh, and can be the first best" {
+  set_time_limit(180s)
+  tab = open_road(36)
+  start_and_race_for(tab, 20s)
+  tab.press("b")
+  wait_for_results(tab)
+  tab.click("Race again")
+  wait_for_results(tab)
+  expect tab.texts(css(".practice, .results h1")) == ["Finished in 56.82 s"]
+  expect tab.is_visible("Road 36. Your first finish here. Next time, you race its ghost.")
+  tab.reload()
+  expect tab.is_visible("Your best here is 56.82 s. Its ghost will race you.")
+}
+
+test "a race has three take-backs, and a fourth does nothing" {
+  set_time_limit(180s)
+  tab = open_road(36)
+  start_and_race_for(tab, 20s)
+  tab.press("b")
+  race_for(tab, 1s)
+  tab.press("b")
+  expect_countdown(tab, 57, 45)
+  race_for(tab, 15s)
+  tab.press("b")
+  expect_countdown(tab, 107, 33)
+  race_for(tab, 13s)
+  tab.press("b")
+  expect_racing(tab, unsteered(36, 1600).ball.row(), 20)
+  expect_practice_finish_on_road_36(tab, "3 take-backs")
+}
+
+test "early on, B goes back to the start line, and holding it uses one take-back" {
+  set_time_limit(180s)
+  tab = open_road(36)
+  start_and_race_for(tab, 2s)
+  tab.key_down("b")
+  expect_countdown(tab, 0, 60)
+  count_in(tab)
+  for _ in 0..10 {
+    wait(500ms)
+    tab.key_repeat("b")
+  }
+
+  tab.key_up("b")
+  expect_racing(tab, unsteered(36, 200).ball.row(), 55)
+  expect_practice_finish_on_road_36(tab, "1 take-back")
+}
+
+test "a take-back puts a falling ball back on the road" {
+  set_time_limit(120s)
+  tab = open_road(36)
+  start_and_race_for(tab, 8s)
+  tab.key_down("left")
+  wait(2s)
+  expect_racing(tab, 34, 50)
+  expect tab.is_visible("Off the edge!")
+  tab.press("b")
+  expect_countdown(tab, 25, 53)
+  expect not tab.is_visible("Off the edge!")
+}
+
+fn open_road_7_with_ghost() -> BrowserTab {
+  tab = open_road(7)
+  tab.store(:local, "best-runs", saved_best)
+  tab
+}
+
+// The tested claims in game.stet check the ghost's clock after each step of these three tests.
+test "the ghost goes back too, and a lost practice leaves the best as it was" {
+  set_time_limit(180s)
+  tab = open_road_7_with_ghost()
+  start_and_race_for(tab, 20s)
+  expect_racing(tab, 65, 40)
+  tab.press("b")
+  expect_countdown(tab, 54, 43)
+  wait_for_results(tab)
+  expect tab.texts(css(".practice, .results h1"))
+    == ["Practice, with 1 take-back", "The sun went down"]
+  expect tab.has_text(css("hgroup"), "You covered 218 of 240 rows.")
+  expect tab.texts(css(".results .hint")) == ["Road 7. Your best is still 51.30 s."]
+  expect tab.stored(:local, "best-runs") == saved_best
+}
+
+test "a ghost that has finished goes back only if its finish is taken back" {
+  set_time_limit(180s)
+  tab = open_road_7_with_ghost()
+  start_and_race_for(tab, 56s)
+  for ticks in [2120, 2000] {
+    tab.press("b")
+    expect_countdown(tab, unsteered(7, ticks).ball.row(), 60 - ticks / 40)
+    count_in(tab)
+  }
+}
+
+test "the ghost is painted where it was three seconds earlier" {
+  set_time_limit(120s)
+  tab = open_road_7_with_ghost()
+  start_and_race_for(tab, 14s)
+  tab.press("b")
+
+  // The ghost whitens what's behind it, so that it has no channel as dark as each tile has.
+  tab.resize(1280, 800)
+  wait(250ms)
+  best = json.decode<Records>(saved_best).best(7) else panic("it doesn't finish")
+  (player, ghost) = (unsteered(7, 440), run.replayed(7, best.driving[..440]).race.ball)
+  camera = Camera(1280.0, 800.0, F64(player.ball.along) / 10_000.0, player.bends)
+  row = F64(ghost.along) / 10_000.0
+  ground = camera.point(F64(ghost.across) / 10_000.0, row)
+  expect ghost.motion == :rolling and 0 < ghost.row() - player.ball.row() < 12
+  pixel = tab.color_at(css(".scene"), ground.x, ground.y - 0.2 * camera.lane_width(row))
+  expect min(pixel.r, min(pixel.g, pixel.b)) > 120
+}
+
+test "B does nothing on the title, in a countdown, while paused or after a takeover" {
+  set_time_limit(180s)
+  tab = open_road(571)
+  tab.press("b")
+  tab.click("Start the race")
+  tab.press("b")
+  race_for(tab, 1s)
+  tab.press("p")
+  tab.press("b")
+  expect tab.is_visible("Paused") and tab.is_visible("59 s")
+  tab.press("p")
+  tab.press("b")
+  expect becomes_true(60s, () => tab.count(css(".verdict")) == 1)
+  tab.press("b")
+  expect tab.texts(css(".verdict, .count")) == ["Red took over"]
+  wait_for_results(tab)
+  tab.press("b")
+  expect tab.texts(css(".practice, .results h1")) == ["Red took over"]
+}
+
+test "a tour has no take-backs" {
+  set_time_limit(180s)
+  tab = open_tour(1779)
+  tab.click("Start a tour")
+  count_in(tab)
+  for _ in 0..5 {
+    wait(10s)
+    tab.press("b")
+  }
+
+  expect_racing(tab, unsteered(1779, 2000).ball.row(), 10)
+  wait_for_results(tab)
+  expect tab.texts(css(".practice, .results h1")) == ["Finished in 52.85 s"]
+}
