@@ -1,6 +1,6 @@
 // Take-backs on the page. Times are on the race's clock.
 import json
-import test_tabs { BrowserTab, becomes_true, css, wait }
+import test_tabs { BrowserTab, becomes_true, css, open_blank_tab, wait }
 import ./helpers { count_in, gauges_for, open_game, open_tour, wait_for_results }
 import ./picture/camera { Camera }
 import ./race { Race }
@@ -37,6 +37,11 @@ fn expect_countdown(tab: BrowserTab, rows: Int, seconds: Int) {
   expect tab.texts(css(".clock > *, .count")) == ["{seconds} s", "{rows} of 240 rows", "3"]
 }
 
+fn expect_left(tab: BrowserTab, left: Int) {
+  expect tab.texts(css(".take-back small")) == ["{left} left"]
+  expect tab.is_disabled("Take back") == (left == 0)
+}
+
 fn expect_practice_finish_on_road_36(tab: BrowserTab, used: Str) {
   expect becomes_true(60s, () => tab.count(css(".verdict")) == 1)
   expect tab.texts(css(".gauge small")) == ["79 beads", "47 beads", "49 beads", "42 beads"]
@@ -54,6 +59,7 @@ test "B goes back three seconds and keeps the urn, and the finish is practice, w
   expect_racing(tab, 80, 40)
   tab.press("b")
   expect_countdown(tab, 66, 43)
+  expect_left(tab, 2)
   expect tab.texts(css(".gauge")) == gauges_for(unsteered(36, 800))
   expect_practice_finish_on_road_36(tab, "1 take-back")
   tab.reload()
@@ -67,6 +73,7 @@ test "the race after a practice starts afresh, and can be the first best" {
   tab.press("b")
   wait_for_results(tab)
   tab.click("Race again")
+  expect_left(tab, 3)
   wait_for_results(tab)
   expect tab.texts(css(".practice, .results h1")) == ["Finished in 56.82 s"]
   expect tab.is_visible("Road 36. Your first finish here. Next time, you race its ghost.")
@@ -85,6 +92,7 @@ test "a race has three take-backs, and a fourth does nothing" {
   race_for(tab, 15s)
   tab.press("b")
   expect_countdown(tab, 107, 33)
+  expect_left(tab, 0)
   race_for(tab, 13s)
   tab.press("b")
   expect_racing(tab, unsteered(36, 1600).ball.row(), 20)
@@ -177,8 +185,11 @@ test "B does nothing on the title, in a countdown, while paused or after a takeo
   set_time_limit(180s)
   tab = open_road(571)
   tab.press("b")
+  expect not tab.is_visible("Take back")
   tab.click("Start the race")
   tab.press("b")
+  tab.click("Take back")
+  expect_left(tab, 3)
   race_for(tab, 1s)
   tab.press("p")
   tab.press("b")
@@ -201,9 +212,84 @@ test "a tour has no take-backs" {
   for _ in 0..5 {
     wait(10s)
     tab.press("b")
+    expect tab.is_visible("Pause") and not tab.is_visible("Take back")
   }
 
   expect_racing(tab, unsteered(1779, 2000).ball.row(), 10)
   wait_for_results(tab)
   expect tab.texts(css(".practice, .results h1")) == ["Finished in 52.85 s"]
+}
+
+test "keys still work once the button's last click has disabled it, and R gives three more" {
+  set_time_limit(120s)
+  tab = open_road(36)
+  tab.click("Start the race")
+  for left in [2, 1, 0] {
+    race_for(tab, 4s)
+    tab.click("Take back")
+    expect_left(tab, left)
+  }
+
+  tab.key_down("left")
+  expect tab.count(css(".pads .held:first-child")) == 1
+  tab.press("r")
+  expect_left(tab, 3)
+}
+
+test "holding Enter on the button uses one take-back" {
+  set_time_limit(120s)
+  tab = open_road(36)
+  start_and_race_for(tab, 2s)
+  tab.focus("Take back")
+  tab.key_down("enter")
+  race_for(tab, 1s)
+  tab.key_repeat("enter")
+  expect_left(tab, 2)
+}
+
+fn open_phone(width: Int, height: Int) -> BrowserTab {
+  tab = open_blank_tab()
+  tab.add_touch_screen()
+  tab.resize(width, height)
+  tab.set_frame_rate(4)
+  tab.visit("/?road=36")
+  wait(500ms)
+  tab.tap("Start the race")
+  tab
+}
+
+test "on a phone, the button is big enough for a finger, and no button overlaps anything" {
+  set_time_limit(120s)
+  (width, height) = each((360, 640), (360, 540), (320, 568), (568, 320), (667, 375), (844, 390))
+  tab = open_phone(width, height)
+  button = tab.bounding_box("Take back")
+  expect min(button.width, button.height) >= 44.0 and button.x + button.width <= F64(width)
+  expect not tab.overflows_horizontally("Take back")
+
+  boxes = tab.bounding_boxes(css(".tools button, .gauge, .clock, .progress, .count, .pads span"))
+  for tool in tab.bounding_boxes(css(".tools button")) {
+    expect boxes.filter(box => box.overlaps(tool)) == [tool]
+  }
+}
+
+test "a tap on the button takes back once, and doesn't steer" {
+  set_time_limit(180s)
+  tab = open_phone(360, 640)
+  race_for(tab, 20s)
+  tab.tap("Take back")
+  expect_countdown(tab, 66, 43)
+  expect_practice_finish_on_road_36(tab, "1 take-back")
+}
+
+test "a finger on the button doesn't steer, and it works while another finger does" {
+  set_time_limit(120s)
+  is_steering = each(false, true)
+  tab = open_phone(360, 640)
+  race_for(tab, 1s)
+  if is_steering { tab.finger_down(css(".wheel"), 40.0, 500.0) }
+  tab.finger_down("Take back", 20.0, 20.0, finger: 2)
+  expect tab.count(css(".pads .held:last-child")) == 0
+  tab.finger_up(finger: 2)
+  expect_left(tab, 2)
+  expect tab.count(css(".pads .held")) == Int(is_steering)
 }

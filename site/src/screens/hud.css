@@ -49,6 +49,17 @@
 .tools { position: absolute; top: 0.8rem; right: 0.8rem; display: flex; gap: 0.25rem; }
 .tools.low { top: auto; bottom: 0.8rem; border-radius: var(--radius); background: #0d0b24b8; }
 .tools button { color: var(--ink); font-size: 1.1rem; }
+.tools .take-back { flex-direction: column; gap: 0; height: 2.75rem; padding: 0 0.4rem; font-size: 0.8rem; line-height: 1.25; }
+.take-back small { display: flex; align-items: center; gap: 0.25em; color: inherit; font-size: 1em; font-weight: 700; }
+
+/* On a short screen the gauges come up to the buttons, which have to make way when there are three. */
+@container (height < 36rem) and (width < 50rem) {
+  .tools:has(.take-back) { top: 6px; }
+}
+
+@container (height < 36rem) and (32rem <= width < 50rem) {
+  .tools:has(.take-back) { flex-direction: column-reverse; align-items: end; gap: 0; }
+}
 
 .notice {
   position: absolute;

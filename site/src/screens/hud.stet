@@ -101,9 +101,28 @@ pub view Tools() {
       <Icon name={if sound.is_muted { icons.volume_x } else { icons.volume_2 }}/>
     </button>
     if game.is_under_way {
+      if game.tour is none { <TakeBack/> }
       <button class="ghost icon" aria-label="Pause" on.click={game.pause()}>
         <Icon name={icons.pause}/>
       </button>
     }
   </div>
+}
+
+// A browser sends no click for a tap while another finger is steering, so this hears the finger
+// lift. If a click does follow, it comes in the countdown and does nothing.
+view TakeBack() {
+  live left = game.run.race.take_backs_left()
+
+  <button
+    class="ghost take-back"
+    aria-label="Take back"
+    aria-describedby="take-backs-left"
+    disabled={@left == 0}
+    on.click={game.take_back()}
+    on.pointerup={if event.touch { game.take_back() }}
+  >
+    <span>"Take back"</span>
+    <small id="take-backs-left"><Icon name={icons.undo_2}/>"{@left} left"</small>
+  </button>
 }
