@@ -119,6 +119,17 @@ pub fn tiles_to_takeover(urn: Urn, color: Color) -> Int {
 // The color under the ball, if it's touching the road.
 pub fn Race.surface(self) -> Color? { @road.tiles.get(try @ball.contact())?.color }
 
+// The tiles that the ball has crossed to get where it is, in order. What was taken back is left
+// out.
+pub fn Race.line(self) -> List<Size> {
+  var crossed = List<Size>()
+  for ball in @trail {
+    if ball.contact() is some(tile) and not crossed.has(tile) { crossed.push(tile) }
+  }
+
+  crossed
+}
+
 // Runs the race for one tick.
 pub fn Race.step(edit self, steer: Steer) {
   spec is_on = (old self).ending() is none

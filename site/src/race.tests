@@ -117,6 +117,20 @@ test "another line after a take-back adds beads, but changes no tile that was se
   expect race.road.urn.beads[seen.urn.beads.size..].any(bead => (bead.tile else 999) / 5 < 80)
 }
 
+test "with no take-back, the line runs through the beads' tiles" (seed: Seed, steers: List<Steer>) {
+  race = drive(seed, steers, (_, _) => {})
+  expect race.line() == race.road.urn.beads.filter_map(bead => bead.tile)
+}
+
+test "the line leaves out a swerve that was taken back, though its beads stay" {
+  var race = straight_to(36, 320)
+  hold(edit race, :left, 80)
+  race.take_back()
+  hold(edit race, :straight, 120)
+  expect race.line() == straight_to(36, 400).line()
+  expect race.road.urn.beads.size > 12 + race.line().size
+}
+
 // Each move holds a steer for some ticks, and may then take back.
 test "with any take-backs, a race follows a plain record of the ball and its tiles" (
   seed: Seed,

@@ -1,6 +1,7 @@
 // Take-backs on the page. Times are on the race's clock.
 import json
 import test_tabs { BrowserTab, becomes_true, css, open_blank_tab, wait }
+import ./color { Color }
 import ./helpers { count_in, gauges_for, open_game, open_tour, wait_for_results }
 import ./picture/camera { Camera }
 import ./race { Race }
@@ -127,6 +128,41 @@ test "a take-back puts a falling ball back on the road" {
   tab.press("b")
   expect_countdown(tab, 25, 53)
   expect not tab.is_visible("Off the edge!")
+}
+
+test "the chart's line doesn't go through a swerve that was taken back" {
+  set_time_limit(180s)
+  tab = open_road(36)
+  start_and_race_for(tab, 8s)
+  tab.key_down("left")
+  wait(2s)
+  tab.key_up("left")
+  tab.press("b")
+  wait_for_results(tab)
+  tab.resize(1280, 800)
+  wait(500ms)
+
+  var model = unsteered(36, 320)
+  for _ in 0..80 { model.step(:left) }
+  model.take_back()
+  while model.ending() is none { model.step(:straight) }
+  expect tab.texts(css(".shares li"))
+    == Color.all.map(color => "{color.label} {model.road.urn.percent(color)}%")
+
+  // The swerve reached the left lane, where the line would be white on black.
+  box = tab.bounding_box(css(".map"))
+  swerved = model.road.urn.beads
+    .filter_map(bead => bead.tile)
+    .filter(tile => tile % 5 == 0 and tile < 35 * 5)
+  expect swerved.size > 0 and not swerved.any(tile => model.line().has(tile))
+  for tile in swerved {
+    x = (F64(tile / 5) + 0.5) * box.width / F64(model.road.rows())
+    pixel = tab.color_at(css(".map"), x, box.height / 10.0)
+    expect min(pixel.r, min(pixel.g, pixel.b)) < 120 and max(pixel.r, max(pixel.g, pixel.b)) > 150
+  }
+
+  on_line = tab.color_at(css(".map"), 20.0, box.height / 2.0)
+  expect min(on_line.r, min(on_line.g, on_line.b)) > 150
 }
 
 fn open_road_7_with_ghost() -> BrowserTab {

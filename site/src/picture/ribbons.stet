@@ -52,8 +52,8 @@ fn band(middles: [F64], thicknesses: [F64], row_width: F64) -> List<Point> {
   upper + lower.reversed()
 }
 
-// The whole road from above, with the ball's line through the tiles that it touched.
-pub fn draw_road(pen: Pen, width: F64, height: F64, road: Road, stretch: Stretch) {
+// The whole road from above, with the ball's line through the tiles that it `crossed`.
+pub fn draw_road(pen: Pen, width: F64, height: F64, road: Road, crossed: [Size], stretch: Stretch) {
   (row_width, lane_height) = (width / F64(road.rows()), height / F64(lanes))
   grout = if row_width > 3.0 { 1.0 } else { 0.0 }
   descendants = story.descendants(road, stretch)
@@ -68,7 +68,7 @@ pub fn draw_road(pen: Pen, width: F64, height: F64, road: Road, stretch: Stretch
     pen.fill_rect(left, F64(number % lanes) * lane_height, right - left - grout, lane_height - 1.0)
   }
 
-  line = road.urn.beads.filter_map(bead => bead.tile).map(number => Point {
+  line = crossed.map(number => Point {
     x: (F64(number / lanes) + 0.5) * row_width,
     y: (F64(number % lanes) + 0.5) * lane_height,
   })

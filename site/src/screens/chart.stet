@@ -14,6 +14,7 @@ type Picture = odds | map
 pub view Chart() {
   var chosen = 0
   live road = game.run.race.road
+  live line = game.run.race.line()
   live stretches = story.stretches(@road)
   live legacies = @stretches.map(stretch => story.legacy(@road, stretch))
 
@@ -32,7 +33,7 @@ pub view Chart() {
       if painted != wanted {
         match picture {
           :odds => ribbons.draw_odds(pen, width, height, @road, @stretches[@chosen])
-          :map => ribbons.draw_road(pen, width, height, @road, @stretches[@chosen])
+          :map => ribbons.draw_road(pen, width, height, @road, @line, @stretches[@chosen])
         }
       }
 
