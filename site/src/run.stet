@@ -89,3 +89,32 @@ pub fn replayed(seed: Seed, driving: [Steer], setup: Setup = Setup {}) -> Run {
   for steer in driving { run.step(steer) }
   run
 }
+
+// Each of these races is the one before it, a tick later.
+spec fn is_driven(races: [Race], steers: [Steer]) -> Bool {
+  races.size == steers.size + 1 and every i, steer in steers {
+    races[i].ending() is none
+      and stepped(races[i], steer) returns _
+      and identical(races[i + 1], stepped(races[i], steer))
+  }
+}
+
+// However a race is driven for three seconds, a take-back leaves the ball and the clock as they
+// were. This says so without the trail, which `Race.take_back` and its claims both read.
+pub proof fn take_back_undoes_three_seconds(races: [Race], steers: [Steer]) {
+  require steers.size == 120 and is_driven(races, steers)
+  require races[120].ending() is none and races[120].take_backs < 3
+
+  spec back = taken_back(races[120])
+  claim back.ball == races[0].ball and back.ticks == races[0].ticks
+
+  trail_remembers(races, steers, 120)
+}
+
+proof fn trail_remembers(races: [Race], steers: [Steer], ticks: Size) {
+  require is_driven(races, steers) and 1 <= ticks <= steers.size
+  claim races[ticks].ticks == races[0].ticks + ticks
+  claim races[ticks].trail[races[0].ticks] == races[0].ball
+
+  if ticks > 1 { trail_remembers(races, steers, ticks - 1) }
+}
