@@ -37,9 +37,10 @@ The owner has settled these. Changing any of the first three would alter races o
 
 ## How to play
 
-Steer with ← → or A and D, or hold the left or right half of the screen. P or Escape pauses, and R
-starts over. Keys go by their letters on any layout, and the two in QWERTY's places for A and D steer
-too. A steering key counts for as long as it's down, even if it went down before the race.
+Steer with ← → or A and D, or hold the left or right half of the screen. P or Escape pauses, R
+starts over, and B takes back a slip. Keys go by their letters on any layout, and the two in QWERTY's
+places for A and D steer too. A steering key counts for as long as it's down, even if it went down
+before the race.
 
 - **Red** is fast. **Green** grips, and is slow. **Blue** is slippery. **Yellow** bounces you over
   the next row, and you touch nothing in the air.
@@ -72,7 +73,7 @@ Holding the key uses just one. Tours have none.
 Tour N has three legs, on roads N, N+1 and N+2, where road 1 follows road 99999999. `?tour=N` opens
 the title with it ready to start, and outranks `road` if its number is valid. The title has one
 number for both, and the address says whichever was last opened or started. A leg is an ordinary
-race, but for its urn and its clock.
+race, but for its urn and its clock, and having no take-backs.
 
 - **The urn remembers.** A later leg has the usual 12 beads and then 12 more, in the order red,
   yellow, green, blue, shared in proportion to the urn that the last leg ended with. Each color gets
@@ -102,10 +103,11 @@ These are proved, for every seed and all driving, in a single race and in each l
   color's percentage is that share, to the nearest whole number. That each pick is equally likely is
   only tested.
 - **Tiles never change.** Once laid, a tile stays, and keeps its color and the bead that it came from.
-  The road is always laid 12 rows ahead of the ball, or to the finish, and no further.
+  The road is always laid 12 rows past the furthest that the ball has been, or to the finish, and no
+  further.
 - **The same seed and driving give the same road,** and the same whole race, within one version of
   the game. The same tour and driving give the same three races and score. Driving means the steer
-  that's held in each tick, of which there are 40 a second.
+  that's held in each tick, of which there are 40 a second, and the moment of each take-back.
 - **The ball moves by the steer that's held, the color under it and its row's bend.** In each tick:
   - Unless it's falling, it moves forward, and ends up further left or right if it's steered that way.
   - A bend never pulls it inward. No color leaves it faster than red does, and on a straight, none
@@ -115,16 +117,21 @@ These are proved, for every seed and all driving, in a single race and in each l
 
   How strong these effects are, and how the bends are laid out, is only tested.
 - **A race ends in a takeover exactly when a color has more than half of the beads.** Otherwise it's
-  finished once the ball is past the last row, or else lost when its time is up, which nothing in the
-  race can put off. Nothing changes after that, and neither starting a race nor running a tick of it
-  can panic.
-- **A road's best never gets worse.** A run is kept exactly when it's the first finish on its road or
-  a faster one, and it reads back as the same race. Other roads' bests are left alone. Saved text only
-  counts if it really reaches the finish. The proof stops short of the browser's storage.
+  finished once the ball is past the last row, or else lost when its time is up, which only a
+  take-back can put off. Nothing changes after that, and neither starting a race, running a tick of it
+  nor taking back can panic.
+- **A take-back puts the ball and the clock exactly where they were three seconds earlier,** or at the
+  start. It's allowed exactly when the race is still on and has had fewer than three. It changes no
+  tile, bead or bend, and never ends a race.
+- **A road's best never gets worse, and practice never sets or changes one.** A run is kept exactly
+  when it has no take-back and is the first finish on its road or a faster one, and it reads back as
+  the same race. Other roads' bests are left alone. Saved text only counts if it really reaches the
+  finish. The proof stops short of the browser's storage.
 - **A leg starts with exactly what the last one's finish earned.** It's on the tour's next road, with
   the remembered beads and the clock that Tours describes, and it's never taken over or out of time at
-  the start. A try moves the tour on exactly when it finishes that leg, from that start. The score is
-  what leg 3 banks. That the page passes on the latest try, and no other, is only tested.
+  the start. A try moves the tour on exactly when it finishes that leg, from that start, with no
+  take-back. The score is what leg 3 banks. That the page passes on the latest try, and no other, is
+  only tested.
 - **Twelve beads are remembered,** in the order of the colors. Each color gets its exact share, rounded
   up or down, and those that are rounded up have the largest remainders, with ties in that order.
 - **A tour's best never gets worse.** A tour's driving is kept exactly when it's complete, and is the
@@ -164,6 +171,9 @@ These are only tested:
 - That the race and its ghost are on the chosen road, that a leg on the screen has the urn and clock
   that its tour gives it, and that the ghost keeps pace with the player's clock. Those are tested
   claims, which the page tests check as they run.
+- Take-backs on the page: that B and the button work only while racing a single race, that a held key
+  or a tap uses one, that the ghost goes back too, and what the button, the results and the chart's
+  line show.
 - That a leg's ghost has its own urn and clock, and that tours and roads don't count toward each
   other's bests.
 - Keys on any layout, touch and pausing. The frame rate has no effect on a race while the steer stays
@@ -186,6 +196,7 @@ It's all in site/src.
 | story, records, tour_records, wording, seeds, keys, pilot | The chart's sums, best runs and tours, sentences, road numbers, what keys ask for and the computer driver |
 | proofs/ | Lemmas for the chart's claims |
 | published.tests, golden/ | Races as they were first published |
+| take_backs.tests | Take-backs on the page |
 | game, controls, keyboard, ghost, sound | The page's state, and what a key does to it |
 | picture/ | What's painted on the canvases |
 | app, screens/ | The markup |
