@@ -92,65 +92,70 @@ ends it. Times are kept in fortieths of a second, and shown rounded down to hund
 
 ## The rules that it keeps
 
-These are proved, for every seed and all driving, in a single race and in each leg of a tour:
+These are proved, for every seed and all driving, in a single race and in each leg of a tour. A tick
+is one step of a race, and there are 40 a second. The proofs stop at the rules themselves: reading
+keys and touches, showing words and pictures, and saving in the browser are only tested.
 
 - **Each tile touched adds exactly one bead, once.** The urn always holds three beads of each color,
   any that the leg remembers, and one more of a tile's color for each tile that's been touched. Each
   tick touches the tile under the center of the rolling ball, and no other. A bead that's in the urn
   never changes or leaves.
 - **New tiles are drawn with the urn's current odds.** A tile takes the color of a bead that's picked
-  from the urn as it is in that tick, and as many picks give a color as the urn has beads of it. A
-  color's percentage is that share, to the nearest whole number. That each pick is equally likely is
-  only tested.
+  from the urn as it is in that tick. A color's percentage is its share of the beads, to the nearest
+  whole number. That every bead is equally likely to be picked is only tested.
 - **Tiles never change.** Once laid, a tile stays, and keeps its color and the bead that it came from.
   The road is always laid 12 rows past the furthest that the ball has been, or to the finish, and no
   further.
 - **The same seed and driving give the same road,** and the same whole race, within one version of
   the game. The same tour and driving give the same three races and score. Driving means the steer
-  that's held in each tick, of which there are 40 a second, and the moment of each take-back.
+  that's held in each tick, and the moment of each take-back.
 - **The ball moves by the steer that's held, the color under it and its row's bend.** In each tick:
-  - Unless it's falling, it moves forward, and ends up further left or right if it's steered that way.
+  - Unless it's falling, it moves forward. Steering left or right leaves it further that way than not
+    steering would, though it may still be sliding the other way.
   - A bend never pulls it inward. No color leaves it faster than red does, and on a straight, none
     grips more than green or less than blue.
-  - Yellow starts a hop that's two rows long. Otherwise it falls exactly when it's down and off the
-    road, and is then put back in the middle of the same row, at a standstill.
+  - Yellow starts a hop that's two rows long. Otherwise it falls exactly when it's beside the road and
+    not in a hop, and is then put back in the middle of the same row, at a standstill.
 
   How strong these effects are, and how the bends are laid out, is only tested.
 - **A race ends in a takeover exactly when a color has more than half of the beads.** Otherwise it's
   finished once the ball is past the last row, or else lost when its time is up, which only a
-  take-back can put off. Nothing changes after that, and neither starting a race, running a tick of it
-  nor taking back can panic.
+  take-back can put off. A race that has ended never changes. Starting a race, running a tick of it and
+  taking back can't crash.
 - **A take-back puts the ball and the clock exactly where they were three seconds earlier,** or at the
-  start. It's allowed exactly when the race is still on and has had fewer than three. It changes no
-  tile, bead or bend, and never ends a race.
+  start. A race allows three, and none once it has ended. A take-back changes no tile, bead or bend,
+  and never ends a race. That the page refuses one in a tour, a countdown or a pause is only tested.
 - **A road's best never gets worse, and practice never sets or changes one.** A run is kept exactly
-  when it has no take-back and is the first finish on its road or a faster one, and it reads back as
-  the same race. Other roads' bests are left alone. Saved text only counts if it really reaches the
-  finish. The proof stops short of the browser's storage.
+  when it has no take-back and is the first finish on its road or a faster one. What's kept is the
+  driving, which replays as the same race, and only counts if it really reaches the finish. Other
+  roads' bests are left alone.
 - **A leg starts with exactly what the last one's finish earned.** It's on the tour's next road, with
   the remembered beads and the clock that Tours describes, and it's never taken over or out of time at
   the start. A try moves the tour on exactly when it finishes that leg, from that start, with no
   take-back. The score is what leg 3 banks. That the page passes on the latest try, and no other, is
   only tested.
-- **Twelve beads are remembered,** in the order of the colors. Each color gets its exact share, rounded
-  up or down, and those that are rounded up have the largest remainders, with ties in that order.
+- **A later leg remembers twelve beads,** in the order of the colors. Each color gets its share of
+  the last leg's urn, rounded up or down. Those that are rounded up have the largest remainders, with
+  ties in that order.
 - **A tour's best never gets worse.** A tour's driving is kept exactly when it's complete, and is the
-  first or scores more, and it reads back with the same score. Other tours' bests are left alone.
-  Saved text only counts if it really finishes all three legs, each from what the one before it
-  earned. This too stops short of the browser's storage.
+  first or scores more. It replays with the same score, and only counts if it really finishes all
+  three legs, each from what the one before it earned. Other tours' bests are left alone.
 - **The chart's family tree is right.** A tile is marked as descending from some rows exactly when
   its bead was dropped in them, or by a tile that descends from them. A remembered bead comes from no
   rows.
-- **So are its sums.** Its stretches run 20 rows at a time, up to the last row that was touched. For
-  each, it counts the tiles of each color that were touched there, and the tiles that descend from
-  it, with their percentage of the road that was laid. At each row, a ribbon's share is its color's
-  part of the urn from the rows before. Its bright core is the part of that which comes from the
-  stretch. Turning those into words and pixels is only tested.
-- **A road's number reads back as the same road.** Putting it in the address is only tested.
+- **The chart's figures are right.** It splits the road into stretches of 20 rows, up to the last row
+  that was touched. For each stretch, it counts the tiles of each color that were touched there, and
+  the tiles that descend from it, with their percentage of the road that was laid.
+- **So are its ribbons.** At each row, a ribbon is its color's share of the starting beads, any
+  remembered ones, and those dropped in earlier rows. Its bright core is the part that comes from the
+  chosen stretch. Beads count by their row, and not by when they were dropped, so after a take-back
+  the ribbons can differ from the odds that were shown at the time.
+- **A road's number, written out as it is in a link, is read as the same number.** Putting it in the
+  address is only tested.
 
-The compiler also checks that a race or a leg is only offered as a best by the code that reads the
-player's steering. That this code never runs for the race behind the title is only tested. The proofs
-rely on Stet's own claims about its libraries, and on its model of pages.
+The compiler also checks that a new best can only come from the code that runs the player's own race.
+That the computer's race behind the title never goes through that code is only tested. The proofs rely
+on Stet's own claims about its libraries, and on its model of pages.
 
 These are only tested:
 
