@@ -58,3 +58,60 @@ road, take-backs, tours or saved bests.
   disabled, and leaving the window in its countdown.
 - Saved bests that were cut short, of the wrong shape or written by hand, and 2,000 of them at once.
 - Road and tour numbers in the address at the limits, beyond them, repeated and malformed.
+
+## 2027-01-08, a second look, of 6fc86c9
+
+I drove the released page in Chromium, with phones emulated, and looked where the first review didn't:
+messages, the chart's controls, what's painted, more tours, and browser settings. There are two more
+bugs, both on touch screens. I found none in the rules or in saved bests. The code hasn't changed since
+the first review, so its three bugs are still open.
+
+### Bugs, worst first
+
+1. **A message from the results covers both steering pads in the next race, and they don't steer.**
+   - Input: on a touch screen of 360 × 640, race road 571 to its results. Tap "Copy a link to it", and
+     a second later "Race again". At "go", hold a finger on the left pad.
+   - Right: the ball steers left, as it does if no link was copied. README.md says that holding
+     either half of the screen steers, and the pads show where to press.
+   - Seen: "Copied…" lay over both pads and took the touch. The ball never steered, and red took over.
+     Trying to steer keeps the message up: with a press every half second, it was still there 12 s
+     after the copy, though it's meant to last 5 s. "This browser wouldn't copy it" blocks the pads too.
+   - Also: with site data blocked in the browser, finish road 36 and tap "Race again". "Your changes
+     couldn't be saved on this device" was still over the pads 65 s later, and neither steered. Its
+     "Dismiss" can hardly be read, being nearly black on dark purple (a contrast of 1.4 to 1). Full
+     storage gives the same message in the same place.
+
+2. **Scrolling the results with a finger on the chart changes the chosen rows.**
+   - Input: on a touch screen of 740 × 360 or 320 × 568, finish road 36 with no steering. Scroll down,
+     and tap the bar for rows 101–120. The sentence about them is above the top of the screen, so
+     drag straight down from near the right end of the ribbons to read it.
+   - Right: "In rows 101–120… 88 tiles, or 7% of the road". Those rows were chosen, and the drag was
+     only a scroll.
+   - Seen: the page scrolled, and said "In rows 201–220… 10 tiles, or 1% of the road". At 740 × 360 the
+     sentence and the bars don't fit on the screen together, so each choice by a bar needs a scroll.
+
+### For the owner to decide
+
+- **The road of the day isn't put in the address when it's started.** Open the page with no road, and
+  start the race: the address stays bare, though README.md says that it names whichever was last
+  started. A reload after midnight in UTC (I moved the page's clock) swapped road 20270108 for
+  20270109. That suits a bookmark of the daily road, but not a player who was working on a best.
+- **With forced colors, as in a light high-contrast theme, parts of the chart can't be read.** The
+  chosen bar and its figures are nearly white on white, the other bars have no fill, and the box
+  round the chosen rows can hardly be seen. In a race, the gauges' bars are empty, and Pause and Mute
+  are black on the night sky. The gauges' percentages can still be read.
+
+### Tried, and found right
+
+- What's painted, in 30 races with random steering and take-backs, over 19,459 frames. Each frame had
+  the rows that it should, and no tile changed color. Of 29,765 tiles, each color came up within about
+  1% of the number that the gauges' counts predicted.
+- Fifteen tours on the page, with the computer's driving, including 99999998 and 99999999. Each leg's
+  urn and clock matched my own sums. So did the scores of the 13 that finished, before and after a
+  reload.
+- Typing a road, pressing Enter and then steering or pausing. Escape five times, a click outside the
+  pause dialog and one inside it, and Tab in a race.
+- Double clicks and double taps on "Take back" and Pause, which act once.
+- Leaving for another page in a tour's leg, and coming back by Back, which finds it paused.
+- A script that takes 3 s to load, and the page served from a folder, with the link that it gives.
+- A whole race with storage blocked, and with it full. Both say that the save failed.
