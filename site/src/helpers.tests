@@ -1,4 +1,5 @@
 import test_tabs { BrowserTab, css, open_blank_tab, wait }
+import ./ball { Steer }
 import ./color { Color }
 import ./drivings { Swerve, second_leg }
 import ./pilot
@@ -102,4 +103,27 @@ pub fn reach_third_leg(tab: BrowserTab) {
   swerve_in_leg(tab, second_leg)
   wait_for_results(tab)
   tab.click("Go on to leg 3")
+}
+
+pub fn open_phone(width: Int, height: Int, address: Str = "/?road=36") -> BrowserTab {
+  tab = open_blank_tab()
+  tab.add_touch_screen()
+  tab.resize(width, height)
+  tab.set_frame_rate(4)
+  tab.visit(address)
+  wait(500ms)
+  tab
+}
+
+// Returns as the countdown on road 36 begins.
+pub fn start_on_phone(width: Int, height: Int) -> BrowserTab {
+  tab = open_phone(width, height)
+  tab.tap("Start the race")
+  tab
+}
+
+// How the ball is being steered, as the pads show it.
+pub fn steer_shown(tab: BrowserTab) -> Steer {
+  if tab.count(css(".pads .held:first-child")) == 1 { return :left }
+  if tab.count(css(".pads .held:last-child")) == 1 { :right } else { :straight }
 }

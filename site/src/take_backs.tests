@@ -1,8 +1,8 @@
 // Take-backs on the page. Times are on the race's clock.
 import json
-import test_tabs { BrowserTab, becomes_true, css, open_blank_tab, wait }
+import test_tabs { BrowserTab, becomes_true, css, wait }
 import ./color { Color }
-import ./helpers { count_in, gauges_for, open_game, open_tour, wait_for_results }
+import ./helpers { count_in, gauges_for, open_game, open_tour, start_on_phone, wait_for_results }
 import ./picture/camera { Camera }
 import ./race { Race }
 import ./records { Records }
@@ -283,21 +283,10 @@ test "holding Enter on the button uses one take-back" {
   expect_left(tab, 2)
 }
 
-fn open_phone(width: Int, height: Int) -> BrowserTab {
-  tab = open_blank_tab()
-  tab.add_touch_screen()
-  tab.resize(width, height)
-  tab.set_frame_rate(4)
-  tab.visit("/?road=36")
-  wait(500ms)
-  tab.tap("Start the race")
-  tab
-}
-
 test "on a phone, the button is big enough for a finger, and no button overlaps anything" {
   set_time_limit(120s)
   (width, height) = each((360, 640), (360, 540), (320, 568), (568, 320), (667, 375), (844, 390))
-  tab = open_phone(width, height)
+  tab = start_on_phone(width, height)
   button = tab.bounding_box("Take back")
   expect min(button.width, button.height) >= 44.0 and button.x + button.width <= F64(width)
   expect not tab.overflows_horizontally("Take back")
@@ -310,7 +299,7 @@ test "on a phone, the button is big enough for a finger, and no button overlaps 
 
 test "a tap on the button takes back once, and doesn't steer" {
   set_time_limit(180s)
-  tab = open_phone(360, 640)
+  tab = start_on_phone(360, 640)
   race_for(tab, 20s)
   tab.tap("Take back")
   expect_countdown(tab, 66, 43)
@@ -320,7 +309,7 @@ test "a tap on the button takes back once, and doesn't steer" {
 test "a finger on the button doesn't steer, and it works while another finger does" {
   set_time_limit(120s)
   is_steering = each(false, true)
-  tab = open_phone(360, 640)
+  tab = start_on_phone(360, 640)
   race_for(tab, 1s)
   if is_steering { tab.finger_down(css(".wheel"), 40.0, 500.0) }
   tab.finger_down("Take back", 20.0, 20.0, finger: 2)
