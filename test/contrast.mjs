@@ -1,6 +1,6 @@
 #!/usr/bin/env node
-// Checks that messages can be read. A page test can't ask for an element's colors, so this opens
-// the built site in Chromium.
+// Checks that all of each message can be read. A page test can't ask for an element's colors, so
+// this opens the built site in Chromium.
 import assert from "node:assert/strict";
 import { spawn } from "node:child_process";
 import { once } from "node:events";
@@ -19,6 +19,14 @@ function fillStorage() {
   };
 }
 
+// Road 571 is soon lost, and with these frames each counts for as long as a frame can.
+function hurry() {
+  const request = requestAnimationFrame;
+  let now = performance.now();
+  window.requestAnimationFrame = (draw) => request(() => draw((now += 250)));
+}
+
+// Shows a notice, and a toast of each kind that the page has.
 async function showMessages() {
   const find = async (selector) => {
     while (!document.querySelector(selector)) await new Promise((done) => setTimeout(done, 20));
@@ -26,7 +34,12 @@ async function showMessages() {
   };
 
   (await find("[aria-label=Mute]")).click();
-  await find("[role=alert]");
+  (await find(".start .primary")).click();
+  for (const [kind, copy] of [["error", () => Promise.reject(Error())], ["success", async () => {}]]) {
+    navigator.clipboard.writeText = copy;
+    (await find(".results footer button:not([aria-busy=true])")).click();
+    await find(`.toast[data-kind=${kind}]`);
+  }
 }
 
 // Each text's contrast with the backgrounds behind it, by WCAG's formula.
@@ -112,10 +125,14 @@ async function check(scheme) {
   await tell("Emulation.setEmulatedMedia", { features: [{ name: "prefers-color-scheme", value: scheme }] });
   await Promise.all([next("Page.loadEventFired"), tell("Page.navigate", { url })]);
   await call(fillStorage);
+  await call(hurry);
   await call(showMessages);
 
-  const found = await call(contrasts, "[role=alert] button");
-  assert.deepEqual(found.map(([text]) => text), ["Dismiss"]);
+  const found = await call(contrasts, ":is([role=alert], .toast) :is(span, button)");
+  assert.deepEqual(
+    found.map(([text]) => text.split(" ")[0]),
+    ["Copied.", "×", "This", "×", "Your", "Dismiss"],
+  );
   assert.deepEqual(found.filter(([, contrast]) => contrast < leastContrast), [], `in ${scheme} mode: ${found}`);
   await send("Target.closeTarget", { targetId });
 }
