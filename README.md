@@ -56,6 +56,11 @@ Each road has a number, which is its seed, and `?road=7` opens road 7. Without o
 of the day, by the date in UTC. Your best finish on each road is kept in the browser, and races you
 as a ghost, which has an urn of its own.
 
+Messages, such as that a link was copied or that a save failed, show only on the results and the
+title. One that comes up in a race, or is left over from before it, waits until then, unless its time
+runs out. Each save that fails is told, until that's dismissed or a later save makes it good. The
+race's own count and warnings take no touch, so a press on anything but a button steers.
+
 ### Take-backs
 
 In a single race, B or the "Take back" button puts the ball back exactly as it was three seconds

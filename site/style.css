@@ -14,12 +14,23 @@
 body { margin: 0; background: var(--night); }
 main { position: fixed; inset: 0; overflow: hidden; color: var(--ink); background: var(--night); outline: none; }
 h1, h2, p { margin: 0; }
-input, button:not(.primary, .ghost, .plain) { background-color: #2c2663; }
+input, :where(main) button:not(.primary, .ghost, .plain) { background-color: #2c2663; }
 kbd { border-radius: 4px; color: var(--ink); border-color: #5d5296; }
 
 /* The stage is the canvas and all that's laid over it, which is sized by the stage. */
 .stage { position: absolute; inset: 0; container-type: size; user-select: none; -webkit-user-select: none; }
 .wheel, .scene { position: absolute; inset: 0; width: 100%; height: 100%; touch-action: none; }
+
+/* Only the wheel and the buttons take a press, so that one anywhere else goes through and steers. */
+.stage { pointer-events: none; }
+.wheel, .stage button { pointer-events: auto; }
+
+/* Toasts and Stet's own notices would cover the pads, so they wait for the results or the title. */
+.in-race .toasts, .in-race ~ #notices { display: none; }
+
+/* A failed save's toast is low enough to clear the title's buttons, and has Dismiss in place of ×. */
+.toast:has(button + .toast-dismiss) { padding-block: 0.2rem; line-height: 1.2; }
+.toast button + .toast-dismiss { display: none; }
 
 .hint { color: var(--soft-ink); font-size: 0.875rem; }
 .with-touch { display: none; }

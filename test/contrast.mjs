@@ -60,7 +60,8 @@ function contrasts(selector) {
   const backgrounds = (element) =>
     element ? [...backgrounds(element.parentElement), getComputedStyle(element).backgroundColor] : [];
 
-  return [...document.querySelectorAll(selector)].map((element) => {
+  const shown = [...document.querySelectorAll(selector)].filter((element) => element.checkVisibility());
+  return shown.map((element) => {
     const behind = luminance(backgrounds(element)) + 0.05;
     const text = luminance([...backgrounds(element), getComputedStyle(element).color]) + 0.05;
     return [element.textContent, Math.max(text / behind, behind / text)];
@@ -128,7 +129,7 @@ async function check(scheme) {
   await call(hurry);
   await call(showMessages);
 
-  const found = await call(contrasts, ":is([role=alert], .toast) :is(span, button)");
+  const found = await call(contrasts, ":is(.toast, [role=alert]) :is(span, button)");
   assert.deepEqual(
     found.map(([text]) => text.split(" ")[0]),
     ["Copied.", "×", "This", "×", "Your", "Dismiss"],

@@ -39,6 +39,7 @@ view Page() {
   <main
     class="dark"
     class.at-title={game.phase == :title}
+    class.in-race={game.is_in_race}
     on.keydown={keyboard.press(event)}
     on.keyup={controls.release_key(event.code)}
   >

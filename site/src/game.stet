@@ -64,6 +64,7 @@ var spare_ms = 0.0
 pub live tick_progress = @spare_ms / tick_ms
 
 pub live is_under_way = @phase is :countdown(_) | :racing
+pub live is_in_race = @phase is not :title | :results
 
 pub live count: Int? = if @phase is :countdown(ticks) {
   ticks.ceil_div(ticks_per_count)

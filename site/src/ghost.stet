@@ -2,16 +2,19 @@
 // urn and a road of its own, so it leaves the player's alone.
 import storage
 import ./ball { Ball }
+import ./messages
 import ./records { Records }
 import ./road { Seed }
 import ./run { Run }
 import ./tour { Leg, Tour }
 import ./tour_records { TourRecords }
 
-live saved = storage.slot("best-runs", Records {}, on.outside_change: restore_finish())
+live saved =
+  storage.slot("best-runs", Records {}, shows_notice: false, on.outside_change: restore_finish())
 
 // Tours have a slot of their own, so that a tab with an older version of the page can't drop them.
-live saved_tours = storage.slot("best-tours", TourRecords {}, on.outside_change: restore_tour())
+live saved_tours =
+  storage.slot("best-tours", TourRecords {}, shows_notice: false, on.outside_change: restore_tour())
 
 // This tab's latest finish, until it's seen what the next save from another tab did to it.
 var unconfirmed: Run? = none
@@ -36,7 +39,7 @@ pub fn note(attempt: Run) {
   @saved.read_again()
   @ticks_to_beat = best_ticks(attempt.seed)
   if attempt.race.ending() != :finished or attempt.race.is_practice() { return }
-  @saved.change(it => it.note(attempt))
+  save_finish(attempt)
   @unconfirmed = attempt
 }
 
@@ -44,7 +47,12 @@ pub fn note(attempt: Run) {
 // finish. That's then noted again, unless the bests have been cleared.
 pub fn restore_finish() {
   finish = @unconfirmed.take() else return
-  if @saved.found is not none { @saved.change(it => it.note(finish)) }
+  if @saved.found is not none { save_finish(finish) }
+}
+
+fn save_finish(finish: Run) {
+  @saved.change(it => it.note(finish))
+  messages.note_save(:best_runs, @saved.has_failed)
 }
 
 pub fn best_score(number: Seed) -> Int? { @saved_tours.value.best_score(number) }
@@ -55,13 +63,18 @@ pub fn note_leg(tour: Tour, attempt: Run) {
   @score_to_beat = best_score(tour.number)
   after = tour.after(attempt) else return
   if after.score() is none { return }
-  @saved_tours.change(it => it.note(after))
+  save_tour(after)
   @unconfirmed_tour = after
 }
 
 pub fn restore_tour() {
   tour = @unconfirmed_tour.take() else return
-  if @saved_tours.found is not none { @saved_tours.change(it => it.note(tour)) }
+  if @saved_tours.found is not none { save_tour(tour) }
+}
+
+fn save_tour(tour: Tour) {
+  @saved_tours.change(it => it.note(tour))
+  messages.note_save(:best_tours, @saved_tours.has_failed)
 }
 
 pub fn summon_for_leg(number: Seed, leg: Leg) {

@@ -101,6 +101,14 @@ test "each race's failed save is told at its results, and not before" {
   }
 }
 
+test "a failed save is no longer told once it has been made good" {
+  tab = open_phone(360, 640)
+  cause_message(tab, :failed_mute)
+  tab.set_storage_full(false)
+  tab.tap("Mute")
+  expect not tab.is_visible(not_saved)
+}
+
 test "in a race, a press on anything but a button steers" {
   set_time_limit(180s)
   (width, height, address) =

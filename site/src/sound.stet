@@ -3,18 +3,22 @@ import browser
 import json { Json }
 import storage
 import ./color { Color }
+import ./messages
 import ./race { Ending }
 
 data Settings { is_muted: Bool = false }
 Settings is Json
 
-live settings = storage.slot("sound", Settings {})
+live settings = storage.slot("sound", Settings {}, shows_notice: false)
 pub live is_muted = @settings.value.is_muted
 
 // A browser allows sound only after a click or a key press, so this is made for the first note.
 var audio: AudioContext? = none
 
-pub fn toggle() { @settings.set(Settings { is_muted: not @is_muted }) }
+pub fn toggle() {
+  @settings.set(Settings { is_muted: not @is_muted })
+  messages.note_save(:sound, @settings.has_failed)
+}
 
 // Notes are in semitones above middle C. These are all in one pentatonic scale, so any order is a
 // tune.

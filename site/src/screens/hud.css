@@ -11,7 +11,6 @@
   margin: 0;
   padding: 0 0.4rem;
   font-size: clamp(0.7rem, min(2cqh, 3.2cqw), 1rem);
-  pointer-events: none;
 }
 
 .gauge {
@@ -41,7 +40,7 @@
 .progress { position: absolute; inset: 0 0 auto; height: 5px; background: #ffffff22; }
 .progress span { display: block; height: 100%; background: var(--ink); transition: width 0.2s linear; }
 
-.clock { position: absolute; top: 0.9rem; left: 1rem; display: grid; font-variant-numeric: tabular-nums; pointer-events: none; }
+.clock { position: absolute; top: 0.9rem; left: 1rem; display: grid; font-variant-numeric: tabular-nums; }
 .clock b { font-size: clamp(1.5rem, 5.5cqmin, 2.75rem); line-height: 1.05; }
 .clock small { color: var(--ink); }
 .hurry b { color: #ffb27a; }
@@ -74,7 +73,6 @@
   font-weight: 700;
   white-space: nowrap;
   box-shadow: 0 0 0 3px var(--night);
-  pointer-events: none;
 }
 
 .count, .verdict {
@@ -83,7 +81,6 @@
   font: 700 24cqh/1 var(--font-heading);
   text-align: center;
   text-shadow: 0 0 0.12em var(--night), 0 0.03em 0.3em var(--night);
-  pointer-events: none;
   animation: arrive 0.3s ease-out;
 }
 
@@ -99,7 +96,6 @@
   white-space: nowrap;
   font-variant-numeric: tabular-nums;
   background: #0d0b24e6;
-  pointer-events: none;
 }
 
 .briefing { top: 40cqh; display: grid; font-size: clamp(0.85rem, 3cqmin, 1.4rem); text-align: center; }
@@ -123,7 +119,6 @@
   border-radius: 50%;
   font-size: 2rem;
   background: #0d0b24b8;
-  pointer-events: none;
 }
 
 .pads span:first-child { left: 0.75rem; }
