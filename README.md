@@ -56,6 +56,11 @@ Each road has a number, which is its seed, and `?road=7` opens road 7. Without o
 of the day, by the date in UTC. Your best finish on each road is kept in the browser, and races you
 as a ghost, which has an urn of its own.
 
+A button acts once for a tap, whether or not another finger is steering. A finger that slides off it,
+even if it comes back, or that slides onto it, does nothing, though a wobble of 8 pixels isn't a
+slide. A finger that's anywhere but on a button steers for as long as it's down, even if it went down
+before the race, unless the browser takes it for scrolling the title or the results.
+
 Messages, such as that a link was copied or that a save failed, show only on the results and the
 title. One that comes up in a race, or is left over from before it, waits until then, unless its time
 runs out. Each save that fails is told, until that's dismissed or a later save makes it good. The

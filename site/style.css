@@ -19,7 +19,15 @@ kbd { border-radius: 4px; color: var(--ink); border-color: #5d5296; }
 
 /* The stage is the canvas and all that's laid over it, which is sized by the stage. */
 .stage { position: absolute; inset: 0; container-type: size; user-select: none; -webkit-user-select: none; }
-.wheel, .scene { position: absolute; inset: 0; width: 100%; height: 100%; touch-action: none; }
+.wheel, .scene { position: absolute; inset: 0; width: 100%; height: 100%; }
+
+/* A browser that took a finger for a scroll would take the steering finger with it. */
+.stage { touch-action: none; }
+
+/* That goes for a thumb that waits on the pause's backdrop too, unless the dialog has to scroll. */
+@media (height >= 20rem) {
+  .pause { touch-action: none; }
+}
 
 /* Only the wheel and the buttons take a press, so that one anywhere else goes through and steers. */
 .stage { pointer-events: none; }

@@ -43,17 +43,8 @@ view Page() {
     on.keydown={keyboard.press(event)}
     on.keyup={controls.release_key(event.code)}
   >
-    <div class="stage" hidden={game.phase == :results}>
-      <div
-        class="wheel"
-        on.pointerdown={controls.press_pointer(event)}
-        on.pointermove={controls.move_pointer(event)}
-        on.pointerup={controls.release_pointer(event)}
-        on.pointercancel={controls.release_pointer(event)}
-        on.contextmenu.prevent={}
-      >
-        <Scene/>
-      </div>
+    <div class="stage" hidden={game.phase == :results} on.contextmenu.prevent={}>
+      <div class="wheel"><Scene/></div>
       <hud.Odds/>
       if game.phase != :title { <hud.Dashboard/> }
       <hud.Tools/>

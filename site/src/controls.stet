@@ -1,5 +1,7 @@
 // What the player is holding down to steer.
+import browser
 import ./ball { Steer }
+import ./taps
 
 type Source = keyboard(code: Text) | pointer(id: Int)
 data Hold { source: Source, steer: Steer }
@@ -13,24 +15,35 @@ pub fn press_key(code: Str, toward: Steer) { hold(:keyboard(code), toward) }
 
 pub fn release_key(code: Str) { release(:keyboard(code)) }
 
-// A finger or the mouse steers toward the half of the screen that it's pressing.
-pub fn press_pointer(event: PointerEvent) {
-  if event.button == 0 { hold(:pointer(event.id), side_of(event)) }
+pub fn release_all() { @holds = [] }
+
+// A finger or the mouse steers toward the half of the screen that it's pressing. Like a key, a
+// finger counts for as long as it's down, even if it went down on another screen.
+task follow_pointers {
+  document.on_pointerdown(event => press_pointer(event), capture: true)
+  document.on_pointermove(event => move_pointer(event), capture: true)
+  document.on_pointerup(event => release(:pointer(event.pointer_id)), capture: true)
+  document.on_pointercancel(event => release(:pointer(event.pointer_id)), capture: true)
+  await sleep(forever)
 }
 
-pub fn move_pointer(event: PointerEvent) {
-  at = @holds.find_where(held => held.source == :pointer(event.id)) else return
+fn press_pointer(event: browser.PointerEvent) {
+  steers = if event.pointer_type == "touch" {
+    taps.button_at(event.target) is none
+  } else {
+    event.button == 0 and event.target?.as<Element>()?.closest(".wheel") is not none
+  }
+
+  if steers { hold(:pointer(event.pointer_id), side_of(event)) }
+}
+
+fn move_pointer(event: browser.PointerEvent) {
+  at = @holds.find_where(held => held.source == :pointer(event.pointer_id)) else return
   @holds[at].steer = side_of(event)
 }
 
-pub fn release_pointer(event: PointerEvent) { release(:pointer(event.id)) }
-
-pub fn release_pointers() { @holds.retain(held => held.source is :keyboard(_)) }
-
-pub fn release_all() { @holds = [] }
-
-fn side_of(event: PointerEvent) -> Steer {
-  if event.x < event.width / 2.0 { :left } else { :right }
+fn side_of(event: browser.PointerEvent) -> Steer {
+  if event.client_x < F64(window.inner_width) / 2.0 { :left } else { :right }
 }
 
 fn hold(source: Source, toward: Steer) {

@@ -53,7 +53,7 @@ test "a key that's let go during a pause doesn't go on steering" {
   expect_steering(tab, edit model, :straight, 10)
 }
 
-test "a finger that's still down at the results doesn't steer the next race" {
+test "a finger that's lifted only at the results doesn't steer the next race" {
   set_time_limit(180s)
   tab = open_game(frame_rate: 4)
   tab.click("Start the race")

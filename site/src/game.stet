@@ -146,12 +146,6 @@ pub fn show_title() {
   @phase = :title
 }
 
-// The stage is hidden now, so it may never hear of a finger that's lifted from it.
-fn show_results() {
-  controls.release_pointers()
-  @phase = :results
-}
-
 fn reset() {
   @run = @tour?.next_run() else Run(@seed)
   @ball_before = @run.race.ball
@@ -186,7 +180,7 @@ fn tick() {
     :countdown(ticks) => count_to(ticks - 1)
     :racing => race_on()
     :ending(ticks) if ticks > 1 => @phase = :ending(ticks - 1)
-    :ending(_) => show_results()
+    :ending(_) => @phase = :results
     :paused | :results => {}
   }
 }

@@ -83,7 +83,10 @@ fn make(tab: BrowserTab, gesture: Gesture, button: Str, steering: Steering) {
   if steering == :lifts_meanwhile { tab.finger_up() }
   if gesture == :long_press { wait(1500ms) }
   if gesture == :just_off { tab.finger_move(button, 10.0, box.height + 6.0, finger: 2) }
-  if gesture is :slide_off | :off_and_back { tab.finger_move(css("main"), 10.0, 200.0, finger: 2) }
+  if gesture is :slide_off | :off_and_back {
+    tab.finger_move(button, 10.0 - box.x, 200.0 - box.y, finger: 2)
+  }
+
   if gesture is :slide_within | :off_and_back | :slide_onto {
     tab.finger_move(button, 30.0, 10.0, finger: 2)
   }

@@ -109,8 +109,6 @@ pub view Tools() {
   </div>
 }
 
-// A browser sends no click for a tap while another finger is steering, so this hears the finger
-// lift. If a click does follow, it comes in the countdown and does nothing.
 view TakeBack() {
   live left = game.run.race.take_backs_left()
 
@@ -120,7 +118,6 @@ view TakeBack() {
     aria-describedby="take-backs-left"
     disabled={@left == 0}
     on.click={game.take_back()}
-    on.pointerup={if event.touch { game.take_back() }}
   >
     <span>"Take back"</span>
     <small id="take-backs-left"><Icon name={icons.undo_2}/>"{@left} left"</small>

@@ -1,0 +1,85 @@
+// A browser sends no click for a tap while another finger is down, so the page tells taps itself. A
+// tap is a finger that goes down on a button, and lifts without having left it.
+import browser
+
+// A browser gives a near miss to the button, and a finger that moves this little is still there.
+const wobble_pixels = 8.0
+
+const double_tap_pixels = 24.0
+const double_tap_time = 500ms
+
+// A finger that has been on one button since it went down at `x` and `y`.
+data Press { finger: Int, button: HTMLElement, x: F64, y: F64 }
+
+var presses: List<Press> = []
+var is_one_of_several = false
+var just_tapped: Press? = none
+
+task hear_taps {
+  document.on_touchstart(event => press(event), passive: true)
+  document.on_touchmove(event => drop_slides(event), passive: true)
+  document.on_touchend(event => lift(event))
+  document.on_pointercancel(_ => @presses = [])
+  await sleep(forever)
+}
+
+pub fn button_at(target: EventTarget?) -> HTMLElement? { target?.as<Element>()?.closest("button") }
+
+fn press(event: TouchEvent) {
+  @is_one_of_several = event.touches.size > 1
+  if not @is_one_of_several { @presses = [] }
+  for touch in event.changed_touches {
+    @presses.retain(other => other.finger != touch.identifier)
+    button = button_at(touch.target) else continue
+    @presses.push(Press { finger: touch.identifier, button, x: touch.client_x, y: touch.client_y })
+  }
+}
+
+fn drop_slides(event: TouchEvent) {
+  for touch in event.changed_touches {
+    @presses.retain(press => press.finger != touch.identifier or press.stays_for(touch))
+  }
+}
+
+fn Press.distance_to(self, touch: Touch) -> F64 { (touch.client_x - @x).hypot(touch.client_y - @y) }
+
+fn Press.stays_for(self, touch: Touch) -> Bool {
+  box = @button.get_bounding_client_rect()
+  @distance_to(touch) <= wobble_pixels
+    or [(@x, @y), (touch.client_x, touch.client_y)].all(
+      ((x, y)) => box.left <= x <= box.right and box.top <= y <= box.bottom
+    )
+}
+
+fn lift(event: TouchEvent) {
+  drop_slides(event)
+  for touch in event.changed_touches {
+    // Off the road, a lone finger is left to the browser, which knows a tap from stopping a scroll.
+    is_on_road = touch.target.as<Element>()?.closest("main:not(.at-title) .stage") is not none
+    is_stray = is_stray_second_tap(touch)
+    if not (is_on_road or @is_one_of_several or is_stray) { continue }
+
+    // The browser's own click would be a second one, or press what has appeared under the finger.
+    if event.cancelable { event.prevent_default() }
+    if not is_stray
+        and @presses.first_where(press => press.finger == touch.identifier) is some(tap) {
+      click(tap)
+    }
+  }
+}
+
+// The second half of a double tap mustn't press what the first put in its button's place. Stet only
+// sees to that after the browser's own clicks.
+fn is_stray_second_tap(touch: Touch) -> Bool {
+  first = @just_tapped else return false
+  first.distance_to(touch) <= double_tap_pixels and not first.button.is_connected
+}
+
+action click(tap: Press) {
+  restart if running
+
+  @just_tapped = tap
+  await tap.button.click()
+  await sleep(double_tap_time)
+  @just_tapped = none
+}
