@@ -58,3 +58,11 @@ test "a keyboard with another alphabet has the keys in QWERTY's places" {
     each(("ф", "KeyA"), ("в", "KeyD"), ("з", "KeyP"), ("к", "KeyR"), ("и", "KeyB"), ("й", "KeyQ"))
   expect command_for(KeyEvent { key, code }) == promised(code[3..].lower_ascii())
 }
+
+test "ç, ı and é, in QWERTY's places for B, R and P, do nothing" {
+  (key, code) = each(("ç", "KeyB"), ("Ç", "KeyB"), ("ı", "KeyR"), ("é", "KeyP"))
+  expect command_for(KeyEvent { key, code }) is none
+}
+
+expect command_for(KeyEvent { key: "b", code: "Comma" }) == :take_back
+expect command_for(KeyEvent { key: "ü", code: "KeyA" }) == :steer(:left)
