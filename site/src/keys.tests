@@ -23,32 +23,76 @@ table promised(key: Str) -> Command? {
   else                => none
 }
 
+table steer_at(code: Str) -> Command? {
+  "KeyA" => :steer(:left)
+  "KeyD" => :steer(:right)
+  else   => none
+}
+
 // The places where a layout may put a letter.
 fn places() -> List<Text> {
   alphabet.upper_ascii().bytes.map(letter => "Key{Char(letter)}")
     + ["Semicolon", "CapsLock", "Numpad4"]
 }
 
-test "a named key does its job wherever the layout puts it, and in capitals too" {
+test "a named key does its job wherever the layout puts it, and in capitals too, unless it must steer" {
   key = each("a", "d", "p", "r", "b", "ArrowLeft", "ArrowRight", "Escape")
   for code in places() {
-    expect command_for(KeyEvent { key, code }) == promised(key)
+    job = if promised(key) is some(:steer(_)) {
+      promised(key)
+    } else {
+      steer_at(code) else promised(key)
+    }
+
+    expect command_for(KeyEvent { key, code }) == job
     if key.size == 1 {
-      expect command_for(KeyEvent { key: key.upper_ascii(), code, shift: true }) == promised(key)
+      expect command_for(KeyEvent { key: key.upper_ascii(), code, shift: true }) == job
     }
   }
 }
 
-test "no other letter pauses, restarts or takes back, and those in the places of A and D steer" {
-  for letter in alphabet.bytes {
-    key = "{Char(letter)}"
-    if promised(key) is not none { continue }
+fn characters(first: Char, last: Char) -> List<Text> {
+  List.filled_by(Int(last) - Int(first) + 1, i => "{Char(Int(first) + i)}")
+}
+
+// Unicode's blocks of Latin letters, with the signs that a Latin keyboard has among them.
+fn latin_keys() -> List<Text> {
+  characters('!', '~')
+    + characters('¡', 'ʯ')
+    + characters('Ḁ', 'ỿ')
+    + characters('Ⱡ', 'Ɀ')
+    + characters('Ꜣ', 'ꟊ')
+    + ["€", "e\u{301}", "Dead"]
+}
+
+test "no other Latin letter or sign pauses, restarts or takes back, and the places of A and D steer" {
+  for key in latin_keys() {
+    if promised(key.lower_ascii()) is not none { continue }
     for code in places() {
-      expect command_for(KeyEvent { key, code }) == match code {
-        "KeyA" => promised("a")
-        "KeyD" => promised("d")
-        else => none
-      }
+      expect (key, command_for(KeyEvent { key, code })) == (key, steer_at(code))
+    }
+  }
+}
+
+test "every letter of these other alphabets does the job of its place" {
+  (first, last) = each(
+    ('А', 'я'),
+    ('α', 'ω'),
+    ('ա', 'ֆ'),
+    ('\u{5d0}', '\u{5ea}'),
+    ('\u{621}', '\u{63a}'),
+    ('ა', 'ჰ'),
+    ('अ', '\u{94c}'),
+    ('ก', '\u{e39}'),
+    ('ぁ', 'ん'),
+    ('ㄱ', 'ㅣ'),
+  )
+
+  // Arabic has two letters on the key in B's place.
+  for key in characters(first, last) + ["\u{644}\u{627}"] {
+    for letter in alphabet.bytes {
+      code = "Key" + "{Char(letter)}".upper_ascii()
+      expect command_for(KeyEvent { key, code }) == promised("{Char(letter)}")
     }
   }
 }
