@@ -38,9 +38,12 @@ The owner has settled these. Changing any of the first three would alter races o
 ## How to play
 
 Steer with ← → or A and D, or hold the left or right half of the screen. P or Escape pauses, R
-starts over, and B takes back a slip. Keys go by their letters on any layout, and the two in QWERTY's
-places for A and D steer too. A steering key counts for as long as it's down, even if it went down
-before the race.
+starts over, and B takes back a slip. A steering key counts for as long as it's down, even if it went
+down before the race.
+
+Keys go by their letters on any layout. QWERTY's places for P, R and B never count for another Latin
+letter, accented or not, in either case, nor for a digit or a sign. Other alphabets, such as Russian,
+keep those places. The places of A and D always steer, even on a layout that has P, R or B there.
 
 - **Red** is fast. **Green** grips, and is slow. **Blue** is slippery. **Yellow** bounces you over
   the next row, and you touch nothing in the air.
