@@ -1,6 +1,6 @@
 import test_tabs { BrowserTab, css, wait }
 import ../color { Color }
-import ../helpers { color_shown, drive_until, start_race }
+import ../helpers { color_shown, drive_until, start_on_phone, start_race, wait_for_results }
 import ../race { Race }
 import ../story { Stretch }
 
@@ -103,4 +103,47 @@ test "the chart shows the race that was driven, and follows the stretch that's c
   tab.press("r")
   wait(200ms)
   expect tab.texts(css(".count")) == ["3"]
+}
+
+// The results of road 36, scrolled down to the bars, with rows 101–120 chosen.
+fn results_on_phone(width: Int, height: Int) -> BrowserTab {
+  tab = start_on_phone(width, height)
+  wait_for_results(tab)
+  tab.tap("Follow rows 101–120")
+  tab
+}
+
+// Puts a finger on the lowest part of a picture, this far across it, and slides it by each move.
+fn slide(tab: BrowserTab, picture: Str, across: F64, moves: [(F64, F64)]) {
+  box = tab.bounding_box(css(picture))
+  (x, y) = (across * box.width, box.height - 5.0)
+  tab.finger_down(css(picture), x, y)
+  for (right, down) in moves {
+    tab.finger_move(css(".results"), box.x + x + right, box.y + y + down)
+  }
+
+  tab.finger_up()
+}
+
+fn top_of_chart(tab: BrowserTab) -> F64 { tab.bounding_box(css(".chart")).y }
+
+test "scrolling from the chart leaves the chosen rows, and a tap or a sideways drag chooses" {
+  set_time_limit(180s)
+  tab = results_on_phone(740, 360)
+  for picture in [".ribbons", ".map"] {
+    top = top_of_chart(tab)
+    slide(tab, picture, 0.88, [(0.0, 50.0)])
+    expect top_of_chart(tab) > top
+    expect tab.texts(css(".story > *")) == [
+      "In rows 101–120 you touched 8 red, 3 yellow, 4 green and 2 blue.",
+      "That snowballed into 88 tiles, or 7% of the road.",
+    ]
+  }
+
+  slide(tab, ".ribbons", 0.88, [])
+  expect tab.has_text(css(".story"), "In rows 201–220")
+  expect tab.texts(css(".story b")) == ["That snowballed into 10 tiles, or 1% of the road."]
+  slide(tab, ".ribbons", 0.88, [(-0.87 * tab.bounding_box(css(".ribbons")).width, 0.0)])
+  expect tab.has_text(css(".story"), "In rows 1–20")
+  expect tab.texts(css(".story b")) == ["That snowballed into 578 tiles, or 48% of the road."]
 }
