@@ -113,16 +113,22 @@ fn results_on_phone(width: Int, height: Int) -> BrowserTab {
   tab
 }
 
+fn chosen_rows(tab: BrowserTab) -> Text { tab.name_of(css(".stretches [aria-pressed=true]")) }
+
 // Puts a finger on the lowest part of a picture, this far across it, and slides it by each move.
-fn slide(tab: BrowserTab, picture: Str, across: F64, moves: [(F64, F64)]) {
+// Returns the rows that were chosen after each move, and after it lifted.
+fn slide(tab: BrowserTab, picture: Str, across: F64, moves: [(F64, F64)]) -> ignorable List<Text> {
   box = tab.bounding_box(css(picture))
   (x, y) = (across * box.width, box.height - 5.0)
   tab.finger_down(css(picture), x, y)
+  var chosen = List<Text>()
   for (right, down) in moves {
     tab.finger_move(css(".results"), box.x + x + right, box.y + y + down)
+    chosen.push(chosen_rows(tab))
   }
 
   tab.finger_up()
+  chosen + [chosen_rows(tab)]
 }
 
 fn top_of_chart(tab: BrowserTab) -> F64 { tab.bounding_box(css(".chart")).y }
@@ -146,4 +152,38 @@ test "scrolling from the chart leaves the chosen rows, and a tap or a sideways d
   slide(tab, ".ribbons", 0.88, [(-0.87 * tab.bounding_box(css(".ribbons")).width, 0.0)])
   expect tab.has_text(css(".story"), "In rows 1–20")
   expect tab.texts(css(".story b")) == ["That snowballed into 578 tiles, or 48% of the road."]
+}
+
+test "a drag that sets out up or down never chooses, and any other chooses what's under it" {
+  set_time_limit(300s)
+  tab = results_on_phone(740, 360)
+  scrolls: List<List<(F64, F64)>> = [
+    [(0.0, 5.0), (0.0, 60.0)],
+    [(0.0, -60.0)],
+    [(-40.0, 60.0)],
+    [(50.0, -60.0)],
+    [(-12.0, 0.0), (-12.0, 80.0)],
+    [(0.0, 40.0), (-300.0, 40.0)],
+  ]
+  others: List<List<(F64, F64)>> = [
+    [(-60.0, 0.0), (-200.0, 0.0), (0.0, 0.0)],
+    [(60.0, 40.0)],
+    [(-60.0, 0.0), (-110.0, -120.0)],
+  ]
+  for picture in [".ribbons", ".map"] {
+    width = tab.bounding_box(css(picture)).width
+    for moves in scrolls + others {
+      tab.tap("Follow rows 101–120")
+      expected = (moves + moves[moves.size - 1..]).map(((right, _)) => {
+        stretch = ((0.8 + right / width) * 12.0).floor().to_int_clamped(0, 11)
+        first = if scrolls.has(moves) { 101 } else { 20 * stretch + 1 }
+        "Follow rows {first}–{first + 19}"
+      })
+
+      expect slide(tab, picture, 0.8, moves) == expected
+    }
+
+    // A tap may wobble.
+    expect slide(tab, picture, 0.05, [(3.0, -4.0)]).last() == "Follow rows 1–20"
+  }
 }
