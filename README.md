@@ -53,7 +53,8 @@ keep those places. The places of A and D always steer, even on a layout that has
 
 Win or lose, a ribbon chart then shows the urn's odds along the course. Choose any 20 rows, and it
 lights up what descends from them: the tiles drawn from the beads that you dropped there, the beads
-that those tiles dropped, and so on.
+that those tiles dropped, and so on. On the ribbons and the map, the mouse, a tap and a sideways drag
+choose rows, and a drag that scrolls leaves them alone.
 
 Each road has a number, which is its seed, and `?road=7` opens road 7. Without one you get the road
 of the day, by the date in UTC. Your best finish on each road is kept in the browser, and races you

@@ -11,8 +11,16 @@ import ../wording
 
 type Picture = odds | map
 
+// A finger that goes no further is a tap. By then, the browser has decided whether it's a scroll.
+const tap_pixels = 16.0
+
 pub view Chart() {
   var chosen = 0
+
+  // Where each finger or pen went down, until it's known to be a tap or a sideways drag. If it's a
+  // scroll, the browser takes it, and it's never heard to lift.
+  var undecided = Map<Int, (F64, F64)>()
+
   live road = game.run.race.road
   live line = game.run.race.line()
   live stretches = story.stretches(@road)
@@ -21,6 +29,28 @@ pub view Chart() {
   fn choose_under(event: PointerEvent) {
     row = event.x / event.width * F64(@road.rows())
     @chosen = (row / F64(story.rows_per_stretch)).floor().to_int_clamped(0, @stretches.size - 1)
+  }
+
+  fn press(event: PointerEvent) {
+    if event.touch or event.pen {
+      @undecided[event.id] = (event.client_x, event.client_y)
+    } else {
+      choose_under(event)
+    }
+  }
+
+  fn move(event: PointerEvent) {
+    if @undecided.get(event.id) is some((x, y)) {
+      if (event.client_x - x).abs() <= max(tap_pixels, (event.client_y - y).abs()) { return }
+      @undecided.swap_remove(event.id)
+    }
+
+    choose_under(event)
+  }
+
+  fn lift(event: PointerEvent) {
+    (_, y) = @undecided.swap_remove(event.id) else return
+    if (event.client_y - y).abs() <= tap_pixels { choose_under(event) }
   }
 
   // Paints again whenever the canvas's size or the chosen stretch changes.
@@ -52,8 +82,9 @@ pub view Chart() {
       class="ribbons"
       role="img"
       aria-label="A ribbon for each color, as thick as its share of the urn"
-      on.pointerdown={choose_under(event)}
-      on.pointermove={choose_under(event)}
+      on.pointerdown={press(event)}
+      on.pointermove={move(event)}
+      on.pointerup={lift(event)}
       on.mount={await keep_painted(element, :odds)}
     ></canvas>
     <Shares urn={@road.urn}/>
@@ -62,8 +93,9 @@ pub view Chart() {
       class="map"
       role="img"
       aria-label="The road from above"
-      on.pointerdown={choose_under(event)}
-      on.pointermove={choose_under(event)}
+      on.pointerdown={press(event)}
+      on.pointermove={move(event)}
+      on.pointerup={lift(event)}
       on.mount={await keep_painted(element, :map)}
     ></canvas>
     <h2>

@@ -118,9 +118,12 @@ fn chosen_rows(tab: BrowserTab) -> Text { tab.name_of(css(".stretches [aria-pres
 // Puts a finger on the lowest part of a picture, this far across it, and slides it by each move.
 // Returns the rows that were chosen after each move, and after it lifted.
 fn slide(tab: BrowserTab, picture: Str, across: F64, moves: [(F64, F64)]) -> ignorable List<Text> {
-  box = tab.bounding_box(css(picture))
-  (x, y) = (across * box.width, box.height - 5.0)
+  size = tab.bounding_box(css(picture))
+  (x, y) = (across * size.width, size.height - 5.0)
   tab.finger_down(css(picture), x, y)
+
+  // That step may have scrolled the picture into view.
+  box = tab.bounding_box(css(picture))
   var chosen = List<Text>()
   for (right, down) in moves {
     tab.finger_move(css(".results"), box.x + x + right, box.y + y + down)
@@ -139,7 +142,7 @@ test "scrolling from the chart leaves the chosen rows, and a tap or a sideways d
   for picture in [".ribbons", ".map"] {
     top = top_of_chart(tab)
     slide(tab, picture, 0.88, [(0.0, 50.0)])
-    expect top_of_chart(tab) > top
+    expect top_of_chart(tab) > top + 20.0
     expect tab.texts(css(".story > *")) == [
       "In rows 101–120 you touched 8 red, 3 yellow, 4 green and 2 blue.",
       "That snowballed into 88 tiles, or 7% of the road.",
