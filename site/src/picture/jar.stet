@@ -1,6 +1,7 @@
 // The glass urn that hangs over the end of the road, and the beads that fly into it and out of it.
 import browser
 import math { pi, tau }
+import page
 import ../color { Color }
 import ../race { Race, sight_rows }
 import ../road { lanes }
@@ -16,10 +17,15 @@ pub data Toss { color: Color, lane: F64, progress: F64 = 0.0 }
 
 type Jar { center: Point, radius: F64 }
 
-fn jar_for(camera: Camera) -> Jar {
+// The page keeps a place for the urn among the figures, which is 2.7 of its radii high.
+fn jar_in_place() -> Jar? {
+  (place, scene) = (try page.rect(".urn"), try page.rect(".scene"))
   Jar {
-    center: Point { x: camera.width / 2.0, y: camera.height * 0.185 },
-    radius: min(camera.height * 0.098, camera.width * 0.135),
+    center: Point {
+      x: place.x + place.width / 2.0 - scene.x,
+      y: place.y + place.height / 2.0 - scene.y,
+    },
+    radius: place.height / 2.7,
   }
 }
 
@@ -29,7 +35,7 @@ fn Jar.point(self, x: F64, y: F64) -> Point {
 }
 
 pub fn draw(pen: Pen, camera: Camera, race: Race, tosses: [Toss]) {
-  jar = jar_for(camera)
+  jar = jar_in_place() else return
   glow(pen, jar.center, jar.radius * 2.4, race.road.urn.leader().paint, 0.45)
   draw_pouring(pen, camera, jar, race)
   draw_glass(pen, jar)

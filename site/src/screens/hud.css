@@ -1,8 +1,19 @@
-/* The urn is painted at 18.5% of the stage's height. This radius is the one in jar.stet. */
-.odds {
+.urn, .odds {
   --jar-radius: min(9.8cqh, 13.5cqw);
+  --jar-middle: 18.5cqh;
+}
+
+.urn {
   position: absolute;
-  inset: 18.5cqh 0 auto;
+  top: calc(var(--jar-middle) - var(--jar-radius) * 1.35);
+  left: calc(50% - var(--jar-radius) * 1.2);
+  width: calc(var(--jar-radius) * 2.4);
+  height: calc(var(--jar-radius) * 2.7);
+}
+
+.odds {
+  position: absolute;
+  inset: var(--jar-middle) 0 auto;
   translate: 0 -50%;
   display: grid;
   grid-template-columns: repeat(2, minmax(0, clamp(8rem, 26cqh, 13rem)));

@@ -12,9 +12,10 @@ import ./swatch { Swatch }
 
 const hurry_seconds = 10
 
-// The urn's counts and odds, on either side of it. A bar is full at half, where its color takes
-// over.
+// The place where the urn is painted, with its counts and odds on either side. A bar is full at
+// half, where its color takes over.
 pub view Odds() {
+  <div class="urn"></div>
   <ul class="odds" aria-label="The urn">
     for color in Color.all { <Gauge color={color}/> }
   </ul>
