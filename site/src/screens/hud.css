@@ -1,6 +1,8 @@
+/* The urn and its gauges are in the top third of the stage, below any row that the buttons keep. */
 .urn, .odds {
-  --jar-radius: min(9.8cqh, 13.5cqw);
-  --jar-middle: 18.5cqh;
+  --top-row: 0px;
+  --jar-radius: min(9.8cqh, 13.5cqw, max(4cqh, (33cqh - var(--top-row)) / 2.7));
+  --jar-middle: max(18.5cqh, var(--top-row) + var(--jar-radius) * 1.35);
 }
 
 .urn {
@@ -43,7 +45,10 @@
 .bar { grid-column: 1 / -1; height: 0.45em; border-right: 2px solid var(--ink); background: #ffffff22; }
 .bar span { display: block; height: 100%; background: currentColor; transition: width 0.15s; }
 
-@container (width < 26rem) {
+/* A gauge that's narrow for its type has its count on a second line. */
+@container (width < 26rem)
+    or ((width < 35rem) and (height >= 36rem))
+    or ((30rem <= width < 35rem) and (height < 27.5rem)) {
   .gauge { align-items: center; }
   .gauge small { display: block; }
 }
@@ -62,13 +67,23 @@
 .tools .take-back { flex-direction: column; gap: 0; height: 2.75rem; padding: 0 0.4rem; font-size: 0.8rem; line-height: 1.25; }
 .take-back small { display: flex; align-items: center; gap: 0.25em; color: inherit; font-size: 1em; font-weight: 700; }
 
-/* On a short screen the gauges come up to the buttons, which have to make way when there are three. */
-@container (height < 36rem) and (width < 50rem) {
-  .tools:has(.take-back) { top: 6px; }
+/* On a small screen, the clock and the buttons keep a row of their own along the top. */
+@container (width < 35rem) or ((width < 50rem) and (height < 36rem)) {
+  :global(.in-race) :is(.urn, .odds) { --top-row: 3.25rem; }
+  .clock { top: 0.5rem; }
+  .clock small { line-height: 1.2; }
+  .tools { top: 6px; }
 }
 
-@container (height < 36rem) and (32rem <= width < 50rem) {
-  .tools:has(.take-back) { flex-direction: column-reverse; align-items: end; gap: 0; }
+/* A sideways phone has no height for that, so they keep a column at each side instead. */
+@container (30rem <= width < 50rem) and (height < 27.5rem) {
+  :global(.in-race) :is(.urn, .odds) { --top-row: 0px; }
+  :global(.in-race) .odds { padding-inline: 5.5rem; }
+  .tools { flex-direction: column-reverse; align-items: end; gap: 0; }
+
+  @container (width < 40rem) {
+    .clock small { max-width: 4.25rem; text-wrap: balance; }
+  }
 }
 
 .notice {

@@ -37,8 +37,8 @@ test "on the smallest screens, a race's figures and buttons are in view and clea
 }
 
 // These have the ends of the range, common screens, and both sides of each change of layout.
-const widths = [320, 360, 415, 416, 479, 480, 527, 528, 559, 560, 640, 740, 799, 800, 1280]
-const heights = [320, 360, 439, 440, 480, 540, 575, 576, 640, 900]
+const widths = [320, 360, 415, 416, 479, 480, 528, 559, 560, 639, 640, 740, 799, 800, 1280]
+const heights = [320, 360, 439, 440, 480, 540, 575, 576, 640, 780, 1000]
 
 test "at any size from the smallest up, nothing on the stage overlaps, and no button shrinks" {
   set_time_limit(300s)
