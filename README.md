@@ -7,17 +7,9 @@ you favor become the road ahead.
 It's written in Stet, whose pages are experimental. It has been tried only in Chromium.
 
     stet run --watch    # serves it at http://127.0.0.1:8080
-    stet test           # needs Chromium, and Node 22.15 or later
+    stet test --scripts # needs Chromium, and Node 22.15 or later
     stet prove
     stet release        # writes the site to site/dist
-
-## Open questions
-
-- **Should a take-back undo the road and the urn too?** It doesn't. The ticket names the ball, the
-  clock and the ghost, and SPEC.md says that tiles already visible never change, and that each tile
-  touched adds one bead, once. Undoing them would redraw tiles that the player has seen, as soon as
-  the bend was driven another way. So a take-back mends a fall, but not an urn that's near a takeover.
-  The ticket's cases come out the same either way.
 
 ## Decisions
 
@@ -34,6 +26,16 @@ The owner has settled these. Changing any of the first three would alter races o
   ended can be raced again. After going on, the only way back is to start the tour over.
 - **A tour's best isn't forgotten with the try that set it.** A score is saved as leg 3 finishes, and
   stays if that leg is then raced again.
+- **A take-back doesn't undo the road or the urn.** So it mends a fall, but not an urn that's near a
+  takeover.
+- **Starting the road of the day leaves the address bare,** so a bookmark always gives today's road.
+
+## Limits
+
+- A browser that's killed may lose a new best.
+- No tour is promised to be completable.
+- Saved bests that something else has damaged may all be unreadable.
+- Forced colors aren't supported.
 
 ## How to play
 
@@ -90,8 +92,8 @@ Holding the key uses just one. Tours have none.
 
 Tour N has three legs, on roads N, N+1 and N+2, where road 1 follows road 99999999. `?tour=N` opens
 the title with it ready to start, and outranks `road` if its number is valid. The title has one
-number for both, and the address says whichever was last opened or started. A leg is an ordinary
-race, but for its urn and its clock, and having no take-backs.
+number for both, and the address says whichever was last opened or started, unless that's the road of
+the day. A leg is an ordinary race, but for its urn and its clock, and having no take-backs.
 
 - **The urn remembers.** A later leg has the usual 12 beads and then 12 more, in the order red,
   yellow, green, blue, shared in proportion to the urn that the last leg ended with. Each color gets
@@ -201,16 +203,22 @@ These are only tested:
   other's bests.
 - Keys on any layout, touch and pausing. The frame rate has no effect on a race while the steer stays
   the same, except that below four frames a second, the race slows down.
+- That each button in a race acts for a tap and not for a slide, with and without a steering finger,
+  and that taps on the other screens work beside a held finger. That scrolling from the chart leaves
+  its choice alone. Phones and keyboard layouts are only emulated.
+- That a race shows no message, that a failed save is told at the results, and that all of a message
+  has a contrast of at least 4.5 to 1.
+- That nothing on the stage overlaps, at about 170 sizes, with the fonts of the machine that tests it.
 - Saving bests in the browser, for roads and for tours, and what the results say about them. That
   includes two tabs that finish at the same moment, where the one whose save is written over saves
-  again. A browser that's killed may lose its last minute of saves.
+  again.
 
 No test listens to the sound or looks at the scenery. Leaving the window pauses a race, but only
 hiding its tab is tested.
 
 ## The code
 
-It's all in site/src.
+It's all in site/src, but for test/contrast.mjs, which measures the colors of messages in Chromium.
 
 | Files | What they hold |
 |-|-|
@@ -220,13 +228,15 @@ It's all in site/src.
 | proofs/ | Lemmas for the chart's claims |
 | published.tests, golden/ | Races as they were first published |
 | take_backs.tests | Take-backs on the page |
-| game, controls, keyboard, ghost, sound | The page's state, and what a key does to it |
+| game, controls, keyboard, taps, ghost, sound, messages | The page's state, and what a key or a finger does to it |
 | picture/ | What's painted on the canvases |
 | app, screens/ | The markup |
 
-The page uses Stet's look, icons, dialog and toasts. It leaves out two parts:
+The page uses Stet's look, icons, dialog and toasts. It leaves out three parts:
 
 - widgets/shortcuts runs commands on a press. Steering needs keys that are held, and the same handler
   covers the others.
+- extra/gestures is for panning and zooming a picture that takes every finger. Its tap is a lone
+  finger, where a button here needs a second one, and the chart has to let the page scroll.
 - extra/data_table brings in the opt-out `markup.attribute_text` as soon as it's imported. The owner
   doesn't want that, and package.stet forbids it, so the table of legs is a plain one.
