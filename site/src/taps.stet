@@ -54,17 +54,17 @@ fn Press.stays_for(self, touch: Touch) -> Bool {
 fn lift(event: TouchEvent) {
   drop_slides(event)
   for touch in event.changed_touches {
+    tap = @presses.first_where(press => press.finger == touch.identifier)
+    has_slid_off = tap is none and button_at(touch.target) is not none
+    is_refused = has_slid_off or is_stray_second_tap(touch)
+
     // Off the road, a lone finger is left to the browser, which knows a tap from stopping a scroll.
     is_on_road = touch.target.as<Element>()?.closest("main:not(.at-title) .stage") is not none
-    is_stray = is_stray_second_tap(touch)
-    if not (is_on_road or @is_one_of_several or is_stray) { continue }
+    if not (is_refused or is_on_road or @is_one_of_several) { continue }
 
     // The browser's own click would be a second one, or press what has appeared under the finger.
     if event.cancelable { event.prevent_default() }
-    if not is_stray
-        and @presses.first_where(press => press.finger == touch.identifier) is some(tap) {
-      click(tap)
-    }
+    if not is_refused and tap is some(press) { click(press) }
   }
 }
 

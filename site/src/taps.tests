@@ -135,7 +135,7 @@ test "the buttons before and after a race do the same with a finger held on the 
   for buttons in [["Pause", "Resume"], ["Pause", "Start over"], ["Pause", "Menu", "Start a tour"]] {
     for button in buttons {
       wait(1s)
-      make(tab, :slide_off, button, :not_at_all)
+      for slide in [Gesture.slide_off, :just_off] { make(tab, slide, button, :not_at_all) }
       expect tab.is_visible(button)
       tap(tab, button)
       expect not tab.is_visible(button)
