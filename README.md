@@ -92,8 +92,9 @@ Holding the key uses just one. Tours have none.
 
 Tour N has three legs, on roads N, N+1 and N+2, where road 1 follows road 99999999. `?tour=N` opens
 the title with it ready to start, and outranks `road` if its number is valid. The title has one
-number for both, and the address says whichever was last opened or started, unless that's the road of
-the day. A leg is an ordinary race, but for its urn and its clock, and having no take-backs.
+number for both, and the address says whichever was last opened or started, except that starting
+the road of the day leaves it bare. A leg is an ordinary race, but for its urn and its clock, and
+having no take-backs.
 
 - **The urn remembers.** A later leg has the usual 12 beads and then 12 more, in the order red,
   yellow, green, blue, shared in proportion to the urn that the last leg ended with. Each color gets
