@@ -73,8 +73,8 @@ runs out. Each save that fails is told, until that's dismissed or a later save m
 race's own count and warnings take no touch, so a press on anything but a button steers.
 
 In races and tours, the clock, row count, buttons, gauges and urn are in view and clear of each other,
-from 320 × 440 upright and from 480 × 320 sideways. On a touch screen, each button is at least 44
-pixels each way.
+from 320 × 440 upright and from 480 × 320 sideways. On a touch screen, each of those buttons is at
+least 44 pixels each way.
 
 ### Take-backs
 
