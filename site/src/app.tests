@@ -1,15 +1,17 @@
 import test_tabs { becomes_true, css, wait }
 import ./color { Color }
-import ./helpers { color_shown, gauges_for, open_game, start_race }
+import ./helpers {
+  color_shown, gauges_for, open_countdown, open_race, open_title, wait_for_results,
+}
 import ./race { Race }
 
 with test_tabs
 
 test "the urn is painted with three beads of each color" {
-  tab = open_game()
+  tab = open_title("/?road=7")
   tab.resize(1280, 800)
   tab.click("Start the race")
-  wait(100ms)
+  wait(250ms)
   beads = List.filled_by(12, i => {
     (distance, angle) = (13.53 * (F64(i) + 0.6).sqrt(), F64(i) * 2.4)
     color_shown(tab, ".scene", 640.0 + distance * angle.cos(), 148.0 + distance * angle.sin())
@@ -20,8 +22,7 @@ test "the urn is painted with three beads of each color" {
 
 test "a race starts after a count of three, and a driver who only falls off meets the sunset" {
   set_time_limit(120s)
-  tab = open_game(frame_rate: 4)
-  tab.click("Start the race")
+  tab = open_countdown("/?road=7")
   for count in ["3", "2", "1"] {
     expect tab.texts(css(".count")) == [count]
     wait(750ms)
@@ -29,7 +30,7 @@ test "a race starts after a count of three, and a driver who only falls off meet
 
   tab.key_down("left")
   expect becomes_true(5s, () => tab.is_visible("Off the edge!"))
-  wait(62s)
+  wait_for_results(tab)
   expect tab.is_visible("The sun went down")
   tab.click("Copy a link to it")
   expect (tab.copied() else "").ends_with("/?road=7")
@@ -39,7 +40,7 @@ test "a race starts after a count of three, and a driver who only falls off meet
 
 test "P and Escape pause a race, and going on counts down again" {
   key = each("p", "escape")
-  tab = start_race()
+  tab = open_race("/?road=7")
   tab.press(key)
   expect tab.is_visible("Paused")
   tab.press(key)
@@ -47,7 +48,7 @@ test "P and Escape pause a race, and going on counts down again" {
 }
 
 test "leaving the tab pauses the race" {
-  tab = start_race()
+  tab = open_race("/?road=7")
   tab.hide()
   tab.show()
   tab.click("Menu")
@@ -56,7 +57,7 @@ test "leaving the tab pauses the race" {
 
 test "on a phone, the start button is in view and the figures don't overlap" {
   (width, height) = each((360, 640), (390, 844), (667, 375))
-  tab = open_game()
+  tab = open_title("/?road=7")
   tab.resize(width, height)
   button = tab.bounding_box("Start the race")
   expect button.y + button.height <= F64(height) and not tab.overflows_horizontally(css(".title"))
@@ -69,7 +70,7 @@ test "on a phone, the start button is in view and the figures don't overlap" {
 }
 
 test "R starts over with a fresh urn and clock, even from the pause" {
-  tab = start_race()
+  tab = open_race("/?road=7")
   wait(2s)
   if each(false, true) { tab.press("p") }
   tab.press("r")
@@ -79,7 +80,7 @@ test "R starts over with a fresh urn and clock, even from the pause" {
 
 test "the frame rate has no effect on a race with no steering" {
   set_time_limit(120s)
-  tab = open_game(frame_rate: each(5, 50))
+  tab = open_title("/?road=7", frame_rate: each(5, 50))
   tab.click("Start the race")
   wait(5800ms)
   var model = Race(7)
@@ -88,7 +89,7 @@ test "the frame rate has no effect on a race with no steering" {
 }
 
 test "below four frames a second, the race slows down" {
-  tab = open_game(frame_rate: 2)
+  tab = open_title("/?road=7", frame_rate: 2)
   tab.click("Start the race")
 
   // These 24 frames count for a quarter of a second each, of which the countdown takes 72 ticks.
@@ -100,7 +101,7 @@ test "below four frames a second, the race slows down" {
 
 test "the computer drives behind the title, unless motion is to be reduced" {
   is_reduced = each(false, true)
-  tab = open_game()
+  tab = open_title("/?road=7")
   tab.set_reduced_motion(is_reduced)
   tab.reload()
   wait(2s)
@@ -109,7 +110,7 @@ test "the computer drives behind the title, unless motion is to be reduced" {
 
 test "nothing that's done at random breaks the page" {
   set_time_limit(180s)
-  tab = open_game(frame_rate: 4)
+  tab = open_title("/?road=7")
   tab.run_random_steps(40)
   expect tab.count(css(".scene")) == 1
 }

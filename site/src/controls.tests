@@ -1,11 +1,13 @@
 import test_tabs { BrowserTab, css, wait }
-import ./helpers { gauges_for, open_game, start_race }
+import ./helpers { count_in, gauges_for, open_countdown, open_race, wait_for_results }
 import ./race { Race }
 
 with test_tabs
 
-// Lets time pass, and checks that the page has been steered this way meanwhile.
+// Lets some frames of four ticks pass, and checks that the page has been steered this way
+// meanwhile.
 fn expect_steering(tab: BrowserTab, edit model: Race, steer: Steer, frames: Int) {
+  tab.set_frame_rate(10)
   wait(100ms * frames)
   for _ in 0..4 * frames { model.step(steer) }
   expect tab.texts(css(".gauge")) == gauges_for(model)
@@ -14,7 +16,7 @@ fn expect_steering(tab: BrowserTab, edit model: Race, steer: Steer, frames: Int)
 }
 
 test "of two held keys the newer steers, and the older takes over when it's let go" {
-  tab = start_race()
+  tab = open_race("/?road=7")
   var model = Race(7)
   tab.key_down("a")
   expect_steering(tab, edit model, :left, 4)
@@ -27,7 +29,7 @@ test "of two held keys the newer steers, and the older takes over when it's let 
 }
 
 test "a finger steers toward its side, until it's lifted or interrupted" {
-  tab = start_race()
+  tab = open_race("/?road=7")
   var model = Race(7)
   tab.finger_down(css(".wheel"), 400.0, 200.0)
   expect_steering(tab, edit model, :right, 4)
@@ -42,23 +44,22 @@ test "a finger steers toward its side, until it's lifted or interrupted" {
 }
 
 test "a key that's let go during a pause doesn't go on steering" {
-  tab = start_race()
+  tab = open_race("/?road=7")
   var model = Race(7)
   tab.key_down("left")
   expect_steering(tab, edit model, :left, 3)
   tab.press("p")
   tab.key_up("left")
   tab.click("Resume")
-  wait(1800ms)
+  count_in(tab)
   expect_steering(tab, edit model, :straight, 10)
 }
 
 test "a finger that's lifted only at the results doesn't steer the next race" {
   set_time_limit(180s)
-  tab = open_game(frame_rate: 4)
-  tab.click("Start the race")
+  tab = open_countdown("/?road=7")
   tab.finger_down(css(".wheel"), 80.0, 200.0)
-  wait(64s)
+  wait_for_results(tab)
   tab.finger_up()
   tab.click("New road")
   expect tab.is_visible("60 s") and tab.address() != "/?road=7"

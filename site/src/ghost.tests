@@ -1,7 +1,7 @@
 import json
 import test_tabs { css, wait }
 import ./ball { Steer }
-import ./helpers { gauges_for, open_game }
+import ./helpers { gauges_for, open_title, race_for, wait_for_results }
 import ./picture/camera { Camera }
 import ./pilot
 import ./wording
@@ -40,10 +40,10 @@ test "a finish is timed, and is still the best after a reload" {
   set_time_limit(180s)
   expected = effortless_run()
   time = wording.seconds(expected.race.ticks)
-  tab = open_game(frame_rate: 4)
+  tab = open_title("/?road=7")
   tab.type("Road", "{expected.seed}")
   tab.click("Start the race")
-  wait(64s)
+  wait_for_results(tab)
   expect tab.texts(css(".results h1")) == ["Finished in {time}"]
   expect tab.is_visible(
     "Road {expected.seed}. Your first finish here. Next time, you race its ghost."
@@ -61,14 +61,14 @@ test "of two tabs that race at once, a first finish is kept and a slower one cha
   best = careful_run(36)
   expect best.race.ending() == :finished and best.race.ticks < 2273
 
-  (slower, first) = (open_game(frame_rate: 4), open_game(frame_rate: 4))
+  (slower, first) = (open_title("/?road=7"), open_title("/?road=7"))
   slower.store(:local, "best-runs", saved_text(best))
   for (tab, road) in [(slower, "36"), (first, "60")] {
     tab.type("Road", road)
     tab.click("Start the race")
   }
 
-  wait(64s)
+  wait_for_results(slower)
   expect first.texts(css(".results h1")) == ["Finished in 56.00 s"]
   expect slower.texts(css(".results h1")) == ["Finished in 56.82 s"]
   expect slower.is_visible("Road 36. Your best is {wording.seconds(best.race.ticks)}.")
@@ -80,13 +80,13 @@ test "of two tabs that race at once, a first finish is kept and a slower one cha
 
 test "the ghost drives the saved run, and drops nothing in the player's urn" {
   best = careful_run(7)
-  tab = open_game()
+  tab = open_title("/?road=7")
   tab.store(:local, "best-runs", saved_text(best))
   tab.click("Start the race")
-  wait(5800ms)
+  race_for(tab, 4s)
   tab.click("Pause")
   tab.resize(1280, 800)
-  wait(100ms)
+  wait(250ms)
   player = run.replayed(7, List.filled(160, :straight)).race
   expect tab.texts(css(".gauge")) == gauges_for(player)
 
@@ -104,11 +104,11 @@ test "the ghost drives the saved run, and drops nothing in the player's urn" {
 test "the ghost waits out a pause, starts over with the player, and stays on its own road" {
   set_time_limit(120s)
   best = careful_run(7)
-  tab = open_game()
+  tab = open_title("/?road=7")
   tab.store(:local, "best-runs", saved_text(best))
   tab.click("Start the race")
   for key in ["p", "p", "r", "p"] {
-    wait(2800ms)
+    wait(3s)
     tab.press(key)
   }
 
@@ -117,20 +117,20 @@ test "the ghost waits out a pause, starts over with the player, and stays on its
   wait(500ms)
   tab.type("Road", "8")
   tab.click("Start the race")
-  wait(2800ms)
+  wait(3s)
   expect tab.is_visible("59 s")
 }
 
 test "a finish isn't called the first if another tab saved a faster one during a pause" {
   set_time_limit(180s)
   best = careful_run(36)
-  tab = open_game(frame_rate: 4)
+  tab = open_title("/?road=7")
   tab.type("Road", "36")
   tab.click("Start the race")
   tab.press("p")
   tab.store(:local, "best-runs", saved_text(best))
   tab.press("p")
-  wait(64s)
+  wait_for_results(tab)
   expect tab.texts(css(".results .hint"))
     == ["Road 36. Your best is {wording.seconds(best.race.ticks)}."]
 }
@@ -143,36 +143,36 @@ test "the results go by the best that's saved when the race ends, whatever it be
     (some(careful_run(36)), none, 36, "Your first finish here. Next time, you race its ghost."),
     (none, some(careful_run(7)), 7, "Your best is {wording.seconds(careful_run(7).race.ticks)}."),
   )
-  tab = open_game(frame_rate: 4)
+  tab = open_title("/?road=7")
   tab.store(:local, "best-runs", at_start.map(saved_text))
   tab.type("Road", "{road}")
   tab.click("Start the race")
 
   // A tab that the browser has frozen doesn't even hear of the change.
   tab.store(:local, "best-runs", at_end.map(saved_text), is_heard: false)
-  wait(64s)
+  wait_for_results(tab)
   expect tab.texts(css(".results .hint")) == ["Road {road}. {said}"]
 }
 
 test "with no room to save it, a best still lasts until the page is closed" {
   set_time_limit(300s)
-  tab = open_game(frame_rate: 4)
+  tab = open_title("/?road=7")
   tab.set_storage_full(true)
   tab.type("Road", "36")
   tab.click("Start the race")
-  wait(64s)
+  wait_for_results(tab)
   expect tab.is_visible("Your changes couldn't be saved on this device.")
 
   tab.press("r")
   tab.key_down("left")
-  wait(64s)
+  wait_for_results(tab)
   expect tab.texts(css(".results h1")) == ["The sun went down"]
   expect tab.texts(css(".results .hint")) == ["Road 36. Your best is 56.82 s."]
 }
 
 // Finishes road 36 in 56.82 s. Then comes a save from a tab that hadn't yet heard of that.
 fn overwritten_by(text: Text?) -> Records? {
-  tab = open_game(frame_rate: 4)
+  tab = open_title("/?road=7")
   tab.type("Road", "36")
   tab.click("Start the race")
   wait(59s)
@@ -202,7 +202,7 @@ test "bests that someone has cleared don't come back" {
 test "the computer's finish behind the title isn't saved" {
   set_time_limit(180s)
   demo = careful_run(7)
-  tab = open_game(frame_rate: 4)
+  tab = open_title("/?road=7")
   tab.resize(800, 400)
   wait(25ms * demo.race.ticks - 2s)
   late = tab.texts(css(".gauge small"))

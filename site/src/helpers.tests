@@ -1,27 +1,92 @@
-import test_tabs { BrowserTab, css, open_blank_tab, wait }
+// The steps and readings that the page's tests share.
+import test_tabs { BrowserTab, becomes_true, css, open_blank_tab, wait }
 import ./ball { Steer }
 import ./color { Color }
 import ./drivings { Swerve, second_leg }
 import ./pilot
 import ./race { Race }
 
-// At ten frames a second, each frame is four of the race's ticks. The window is small because
-// painting takes most of a test's time.
-pub fn open_game(frame_rate: Int = 10, address: Str = "/?road=7") -> BrowserTab {
+// Painting takes most of a test's time, so tests use a small window, and the fewest frames a second
+// at which a race keeps its pace. Each frame is then ten ticks.
+const small_window = (480, 320)
+const usual_frame_rate = 4
+
+// The next three differ only in how far they go. `phone` is the width and height of a touch screen.
+pub fn open_title(
+  address: Str,
+  phone: (Int, Int)? = none,
+  frame_rate: Int = usual_frame_rate,
+) -> BrowserTab {
   tab = open_blank_tab()
-  tab.resize(480, 320)
+  if phone is not none { tab.add_touch_screen() }
+  (width, height) = phone else small_window
+  tab.resize(width, height)
   tab.set_frame_rate(frame_rate)
   tab.visit(address)
   wait(500ms)
   tab
 }
 
-// Returns at the moment that the countdown ends.
-pub fn start_race() -> BrowserTab {
-  tab = open_game()
-  tab.click("Start the race")
-  wait(1800ms)
+// Starts the race or the tour that the address names, and returns as its countdown begins.
+pub fn open_countdown(address: Str, phone: (Int, Int)? = none) -> BrowserTab {
+  tab = open_title(address, phone: phone)
+  button = if address.contains("tour=") { "Start a tour" } else { "Start the race" }
+  if phone is none { tab.click(button) } else { tab.tap(button) }
   tab
+}
+
+// Returns at this time on the race's clock.
+pub fn open_race(address: Str, phone: (Int, Int)? = none, at: Duration = 0s) -> BrowserTab {
+  tab = open_countdown(address, phone: phone)
+  race_for(tab, at)
+  tab
+}
+
+// Call this as a countdown begins. It returns at "go". The countdown's 72 ticks aren't a whole
+// number of the usual frames, so it's run at two ticks a frame.
+pub fn count_in(tab: BrowserTab) {
+  tab.set_frame_rate(20)
+  wait(1800ms)
+  tab.set_frame_rate(usual_frame_rate)
+}
+
+// Call this as a countdown begins. It returns this long after "go".
+pub fn race_for(tab: BrowserTab, time: Duration) {
+  count_in(tab)
+  wait(time)
+}
+
+// Call this as a countdown begins. It returns when the swerve is over.
+pub fn swerve_in_leg(tab: BrowserTab, swerve: Swerve) {
+  race_for(tab, 25ms * (swerve.first - 1))
+  tab.key_down(swerve.steer.name)
+  wait(25ms * (swerve.last - swerve.first + 1))
+  tab.key_up(swerve.steer.name)
+}
+
+// Returns as the race ends, while its last moment is held.
+pub fn wait_for_verdict(tab: BrowserTab) {
+  expect becomes_true(60s, () => tab.count(css(".verdict")) == 1)
+}
+
+// A countdown, a race that lasts until sunset and its verdict take under 64 seconds in all.
+pub fn wait_for_results(tab: BrowserTab) {
+  for _ in 0..16 {
+    wait(4s)
+    if tab.count(css(".results")) == 1 { return }
+  }
+
+  panic("the race didn't end")
+}
+
+// From the title of tour 1779, this returns as leg 3's countdown begins.
+pub fn reach_third_leg(tab: BrowserTab) {
+  tab.click("Start a tour")
+  wait_for_results(tab)
+  tab.click("Go on to leg 2")
+  swerve_in_leg(tab, second_leg)
+  wait_for_results(tab)
+  tab.click("Go on to leg 3")
 }
 
 // The color of bead or tile that a canvas shows at this point, if it shows one.
@@ -31,13 +96,15 @@ pub fn color_shown(tab: BrowserTab, canvas: Str, x: F64, y: F64) -> Color? {
 }
 
 // Presses the keys that the computer driver would, until `is_done` or the race's end. The same
-// driving goes to `model`, which says what the page should show.
+// driving goes to `model`, which says what the page should show. The driver has to steer more often
+// than the usual frames allow, so from here on each frame is four ticks.
 pub fn drive_until(
   tab: BrowserTab,
   edit model: Race,
   style: pilot.Style,
   is_done: fn(Race) -> Bool,
 ) {
+  tab.set_frame_rate(10)
   while model.ending() is none and not is_done(model) {
     steer = pilot.steer(model, style)
     var frames = 0
@@ -60,66 +127,6 @@ pub fn gauges_for(model: Race) -> List<Text> {
     percent = (100.0 * F64(beads) / F64(12 + touched.size)).round()
     "{color.label} {beads} beads {percent.to_fixed(0)}%"
   })
-}
-
-// A frame is ten ticks at this rate, and the countdown's 72 would leave each steer out of step with
-// the ticket's. So `count_in` runs the countdown at another rate.
-const leg_frame_rate = 4
-
-pub fn open_tour(number: Int) -> BrowserTab {
-  open_game(frame_rate: leg_frame_rate, address: "/?tour={number}")
-}
-
-// Call this as a countdown begins. It returns at "go".
-pub fn count_in(tab: BrowserTab) {
-  tab.set_frame_rate(20)
-  wait(1800ms)
-  tab.set_frame_rate(leg_frame_rate)
-}
-
-// Call this as a leg's countdown begins. It returns when the swerve is over.
-pub fn swerve_in_leg(tab: BrowserTab, swerve: Swerve) {
-  count_in(tab)
-  wait(25ms * (swerve.first - 1))
-  tab.key_down(swerve.steer.name)
-  wait(25ms * (swerve.last - swerve.first + 1))
-  tab.key_up(swerve.steer.name)
-}
-
-pub fn wait_for_results(tab: BrowserTab) {
-  for _ in 0..20 {
-    wait(4s)
-    if tab.count(css(".results")) == 1 { return }
-  }
-
-  panic("the race didn't end")
-}
-
-// From the title of tour 1779, this returns as leg 3's countdown begins.
-pub fn reach_third_leg(tab: BrowserTab) {
-  tab.click("Start a tour")
-  wait_for_results(tab)
-  tab.click("Go on to leg 2")
-  swerve_in_leg(tab, second_leg)
-  wait_for_results(tab)
-  tab.click("Go on to leg 3")
-}
-
-pub fn open_phone(width: Int, height: Int, address: Str = "/?road=36") -> BrowserTab {
-  tab = open_blank_tab()
-  tab.add_touch_screen()
-  tab.resize(width, height)
-  tab.set_frame_rate(4)
-  tab.visit(address)
-  wait(500ms)
-  tab
-}
-
-// Returns as the countdown on road 36 begins.
-pub fn start_on_phone(width: Int, height: Int) -> BrowserTab {
-  tab = open_phone(width, height)
-  tab.tap("Start the race")
-  tab
 }
 
 // How the ball is being steered, as the pads show it.

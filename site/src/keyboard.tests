@@ -1,11 +1,11 @@
 import random
 import test_tabs { BrowserTab, css, wait }
-import ./helpers { open_game, start_race }
+import ./helpers { count_in, open_countdown, open_race, open_title, wait_for_results }
 
 with test_tabs
 
 test "Escape leaves the race paused, however long it's held" {
-  tab = start_race()
+  tab = open_race("/?road=7")
   tab.key_down("escape")
   tab.key_repeat("escape")
   tab.key_up("escape")
@@ -16,7 +16,7 @@ test "Escape leaves the race paused, however long it's held" {
 fn stage_of(tab: BrowserTab) -> List<Text> { tab.texts(css("h1, h2, .count, .clock b")) }
 
 fn tab_showing(screen: Str) -> BrowserTab {
-  tab = if screen == "title" { open_game() } else { start_race() }
+  tab = if screen == "title" { open_title("/?road=7") } else { open_race("/?road=7") }
   if screen == "pause" { tab.press("p") }
   tab
 }
@@ -43,11 +43,11 @@ test "a key that's held does what one press does, whichever button has the focus
 }
 
 test "an arrow that's put down during a pause steers when the race goes on" {
-  tab = start_race()
+  tab = open_race("/?road=7")
   tab.press("p")
   tab.key_down("left")
   tab.press("p")
-  wait(1800ms)
+  count_in(tab)
   expect tab.count(css(".pads .held:first-child")) == 1
 }
 
@@ -65,7 +65,7 @@ fn expect_pads(tab: BrowserTab, down: [Arrow]) {
 test "the newest key that's down steers, on whichever screen it went down or up" {
   set_time_limit(180s)
   var generator = random.new(each(1..=4)), down = List<Arrow>()
-  tab = open_game(frame_rate: 4)
+  tab = open_title("/?road=7")
   for _ in 0..120 {
     key = Arrow.all[generator.below(Arrow.all.size)]
     match Step.all[generator.below(Step.all.size)] {
@@ -92,7 +92,7 @@ test "the newest key that's down steers, on whichever screen it went down or up"
 }
 
 test "a key that's already down at the title steers" {
-  tab = open_game()
+  tab = open_title("/?road=7")
   tab.key_down("a")
   tab.press("enter")
   expect_pads(tab, [:a])
@@ -100,10 +100,9 @@ test "a key that's already down at the title steers" {
 
 test "a key that's still down at the results steers the next race" {
   set_time_limit(180s)
-  tab = open_game(frame_rate: 4)
-  tab.click("Start the race")
+  tab = open_countdown("/?road=7")
   tab.key_down("left")
-  wait(64s)
+  wait_for_results(tab)
   expect tab.is_visible("The sun went down")
   tab.press("r")
   expect_pads(tab, [:left])

@@ -1,7 +1,9 @@
 // Messages, such as that a link was copied or that a save failed, and the race that follows them.
 import test_tabs { BoundingBox, BrowserTab, becomes_true, css, wait }
 import ./ball { Steer }
-import ./helpers { count_in, open_phone, start_on_phone, steer_shown, wait_for_results }
+import ./helpers {
+  count_in, open_countdown, open_title, race_for, steer_shown, wait_for_results, wait_for_verdict,
+}
 
 with test_tabs
 
@@ -19,8 +21,7 @@ fn expect_pads_to_steer(tab: BrowserTab) {
 
 test "the message that a link was copied doesn't follow the player into the next race" {
   set_time_limit(180s)
-  tab = open_phone(360, 640, address: "/?road=571")
-  tab.tap("Start the race")
+  tab = open_countdown("/?road=571", phone: (360, 640))
   wait_for_results(tab)
   tab.tap("Copy a link to it")
   expect tab.is_visible(copied)
@@ -34,7 +35,7 @@ test "the message that a link was copied doesn't follow the player into the next
 
 test "the results say that a save failed, and the next race doesn't, even when Mute isn't saved" {
   set_time_limit(180s)
-  tab = start_on_phone(360, 640)
+  tab = open_countdown("/?road=36", phone: (360, 640))
   tab.set_storage_full(true)
   wait_for_results(tab)
   expect tab.is_visible("Finished in 56.82 s") and tab.is_visible(not_saved)
@@ -42,8 +43,7 @@ test "the results say that a save failed, and the next race doesn't, even when M
   tab.tap("Race again")
   expect not tab.is_visible(not_saved)
   expect_pads_to_steer(tab)
-  count_in(tab)
-  wait(3s)
+  race_for(tab, 3s)
   tab.tap("Mute")
   expect tab.attribute("Mute", "aria-pressed") == "true" and not tab.is_visible(not_saved)
   expect_pads_to_steer(tab)
@@ -70,7 +70,7 @@ fn expect_only_the_stage(tab: BrowserTab) {
 
 test "a race shows nothing but its stage, whatever was said before it, and however it's begun" {
   set_time_limit(300s)
-  tab = open_phone(360, 640)
+  tab = open_title("/?road=36", phone: (360, 640))
   cause_message(tab, each(Cause.all))
   tab.focus(css(".primary"))
   for keys in [["enter"], ["r"], ["p", "p"], ["b"]] {
@@ -86,12 +86,12 @@ test "a race shows nothing but its stage, whatever was said before it, and howev
 // A thumb that's still on a pad as the race ends could dismiss it unread.
 test "each race's failed save is told at its results, and not before" {
   set_time_limit(300s)
-  tab = open_phone(360, 640)
+  tab = open_title("/?road=36", phone: (360, 640))
   tab.set_storage_full(true)
   for road in ["36", "60"] {
     tab.type("Road", road)
     tab.tap("Start the race")
-    expect becomes_true(60s, () => tab.count(css(".verdict")) == 1)
+    wait_for_verdict(tab)
     expect_only_the_stage(tab)
     wait_for_results(tab)
     expect tab.is_visible(not_saved)
@@ -102,7 +102,7 @@ test "each race's failed save is told at its results, and not before" {
 }
 
 test "a failed save is no longer told once it has been made good" {
-  tab = open_phone(360, 640)
+  tab = open_title("/?road=36", phone: (360, 640))
   cause_message(tab, :failed_mute)
   tab.set_storage_full(false)
   tab.tap("Mute")
@@ -113,8 +113,7 @@ test "in a race, a press on anything but a button steers" {
   set_time_limit(180s)
   (width, height, address) =
     each((360, 640, "/?road=36"), (568, 320, "/?road=36"), (360, 640, "/?tour=1779"))
-  tab = open_phone(width, height, address: address)
-  tab.press("enter")
+  tab = open_countdown(address, phone: (width, height))
   buttons = tab.bounding_boxes(css(".stage button"))
   for box in tab.bounding_boxes(css(".stage > *, .gauge, .pads span")) {
     for (x, y) in [

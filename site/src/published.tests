@@ -6,7 +6,7 @@ import json
 import test_tabs { css }
 import ./ball { Ball, Steer }
 import ./bends
-import ./helpers { open_game }
+import ./helpers { open_title }
 import ./race { Ending, Race }
 import ./records { Records }
 import ./road { Seed }
@@ -39,7 +39,7 @@ test "a best that the first version saved builds the same road, in the same time
 
 // The other tests here run as native code, and this one runs the JavaScript that people get.
 test "the page finds that best where it was saved, and gets the same time" with test_tabs {
-  tab = open_game()
+  tab = open_title("/?road=7")
   tab.store(:local, "best-runs", saved_best)
   tab.reload()
   expect tab.texts(css(".start .hint")) == ["Your best here is 51.30 s. Its ghost will race you."]

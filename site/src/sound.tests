@@ -1,10 +1,10 @@
 import test_tabs { wait }
-import ./helpers { start_race }
+import ./helpers { open_race }
 
 expect frequency(9).is_near(440.0, 0.1)
 
 test "muting doesn't stop the race, and is remembered" with test_tabs {
-  tab = start_race()
+  tab = open_race("/?road=7")
   tab.click("Mute")
   wait(1s)
   expect tab.is_visible("59 s")

@@ -2,7 +2,10 @@
 import json
 import test_tabs { BrowserTab, becomes_true, css, wait }
 import ./color { Color }
-import ./helpers { count_in, gauges_for, open_game, open_tour, start_on_phone, wait_for_results }
+import ./helpers {
+  count_in, gauges_for, open_countdown, open_race, open_title, race_for, wait_for_results,
+  wait_for_verdict,
+}
 import ./picture/camera { Camera }
 import ./race { Race }
 import ./records { Records }
@@ -12,19 +15,6 @@ with test_tabs
 
 // This finishes road 7 in 51.30 s.
 const saved_best: Str = embed "golden/road-7-best.json"
-
-fn open_road(road: Int) -> BrowserTab { open_game(frame_rate: 4, address: "/?road={road}") }
-
-// Call this as a countdown begins.
-fn race_for(tab: BrowserTab, time: Duration) {
-  count_in(tab)
-  wait(time)
-}
-
-fn start_and_race_for(tab: BrowserTab, time: Duration) {
-  tab.click("Start the race")
-  race_for(tab, time)
-}
 
 fn unsteered(road: Int, ticks: Int) -> Race {
   run.replayed(road, List.filled(ticks, :straight)).race
@@ -44,7 +34,7 @@ fn expect_left(tab: BrowserTab, left: Int) {
 }
 
 fn expect_practice_finish_on_road_36(tab: BrowserTab, used: Str) {
-  expect becomes_true(60s, () => tab.count(css(".verdict")) == 1)
+  wait_for_verdict(tab)
   expect tab.texts(css(".gauge small")) == ["79 beads", "47 beads", "49 beads", "42 beads"]
   wait_for_results(tab)
   expect tab.texts(css(".practice, .results h1"))
@@ -55,8 +45,7 @@ fn expect_practice_finish_on_road_36(tab: BrowserTab, used: Str) {
 
 test "B goes back three seconds and keeps the urn, and the finish is practice, which sets no best" {
   set_time_limit(180s)
-  tab = open_road(36)
-  start_and_race_for(tab, 20s)
+  tab = open_race("/?road=36", at: 20s)
   expect_racing(tab, 80, 40)
   tab.press("b")
   expect_countdown(tab, 66, 43)
@@ -69,8 +58,7 @@ test "B goes back three seconds and keeps the urn, and the finish is practice, w
 
 test "the race after a practice starts afresh, and can be the first best" {
   set_time_limit(180s)
-  tab = open_road(36)
-  start_and_race_for(tab, 20s)
+  tab = open_race("/?road=36", at: 20s)
   tab.press("b")
   wait_for_results(tab)
   tab.click("Race again")
@@ -84,8 +72,7 @@ test "the race after a practice starts afresh, and can be the first best" {
 
 test "a race has three take-backs, and a fourth does nothing" {
   set_time_limit(180s)
-  tab = open_road(36)
-  start_and_race_for(tab, 20s)
+  tab = open_race("/?road=36", at: 20s)
   tab.press("b")
   race_for(tab, 1s)
   tab.press("b")
@@ -102,8 +89,7 @@ test "a race has three take-backs, and a fourth does nothing" {
 
 test "early on, B goes back to the start line, and holding it uses one take-back" {
   set_time_limit(180s)
-  tab = open_road(36)
-  start_and_race_for(tab, 2s)
+  tab = open_race("/?road=36", at: 2s)
   tab.key_down("b")
   expect_countdown(tab, 0, 60)
   count_in(tab)
@@ -119,8 +105,7 @@ test "early on, B goes back to the start line, and holding it uses one take-back
 
 test "a take-back puts a falling ball back on the road" {
   set_time_limit(120s)
-  tab = open_road(36)
-  start_and_race_for(tab, 8s)
+  tab = open_race("/?road=36", at: 8s)
   tab.key_down("left")
   wait(2s)
   expect_racing(tab, 34, 50)
@@ -132,8 +117,7 @@ test "a take-back puts a falling ball back on the road" {
 
 test "the chart's line doesn't go through a swerve that was taken back" {
   set_time_limit(180s)
-  tab = open_road(36)
-  start_and_race_for(tab, 8s)
+  tab = open_race("/?road=36", at: 8s)
   tab.key_down("left")
   wait(2s)
   tab.key_up("left")
@@ -166,7 +150,7 @@ test "the chart's line doesn't go through a swerve that was taken back" {
 }
 
 fn open_road_7_with_ghost() -> BrowserTab {
-  tab = open_road(7)
+  tab = open_title("/?road=7")
   tab.store(:local, "best-runs", saved_best)
   tab
 }
@@ -175,7 +159,8 @@ fn open_road_7_with_ghost() -> BrowserTab {
 test "the ghost goes back too, and a lost practice leaves the best as it was" {
   set_time_limit(180s)
   tab = open_road_7_with_ghost()
-  start_and_race_for(tab, 20s)
+  tab.click("Start the race")
+  race_for(tab, 20s)
   expect_racing(tab, 65, 40)
   tab.press("b")
   expect_countdown(tab, 54, 43)
@@ -190,7 +175,8 @@ test "the ghost goes back too, and a lost practice leaves the best as it was" {
 test "a ghost that has finished goes back only if its finish is taken back" {
   set_time_limit(180s)
   tab = open_road_7_with_ghost()
-  start_and_race_for(tab, 56s)
+  tab.click("Start the race")
+  race_for(tab, 56s)
   for ticks in [2120, 2000] {
     tab.press("b")
     expect_countdown(tab, unsteered(7, ticks).ball.row(), 60 - ticks / 40)
@@ -201,7 +187,8 @@ test "a ghost that has finished goes back only if its finish is taken back" {
 test "the ghost is painted where it was three seconds earlier" {
   set_time_limit(120s)
   tab = open_road_7_with_ghost()
-  start_and_race_for(tab, 14s)
+  tab.click("Start the race")
+  race_for(tab, 14s)
   tab.press("b")
 
   // The ghost whitens what's behind it, so that it has no channel as dark as each tile has.
@@ -219,7 +206,7 @@ test "the ghost is painted where it was three seconds earlier" {
 
 test "B does nothing on the title, in a countdown, while paused or after a takeover" {
   set_time_limit(180s)
-  tab = open_road(571)
+  tab = open_title("/?road=571")
   tab.press("b")
   expect not tab.is_visible("Take back")
   tab.click("Start the race")
@@ -232,7 +219,7 @@ test "B does nothing on the title, in a countdown, while paused or after a takeo
   expect tab.is_visible("Paused") and tab.is_visible("59 s")
   tab.press("p")
   tab.press("b")
-  expect becomes_true(60s, () => tab.count(css(".verdict")) == 1)
+  wait_for_verdict(tab)
   tab.press("b")
   expect tab.texts(css(".verdict, .count")) == ["Red took over"]
   wait_for_results(tab)
@@ -242,9 +229,7 @@ test "B does nothing on the title, in a countdown, while paused or after a takeo
 
 test "a tour has no take-backs" {
   set_time_limit(180s)
-  tab = open_tour(1779)
-  tab.click("Start a tour")
-  count_in(tab)
+  tab = open_race("/?tour=1779")
   for _ in 0..5 {
     wait(10s)
     tab.press("b")
@@ -258,8 +243,7 @@ test "a tour has no take-backs" {
 
 test "keys still work once the button's last click has disabled it, and R gives three more" {
   set_time_limit(120s)
-  tab = open_road(36)
-  tab.click("Start the race")
+  tab = open_countdown("/?road=36")
   for left in [2, 1, 0] {
     race_for(tab, 4s)
     tab.click("Take back")
@@ -274,8 +258,7 @@ test "keys still work once the button's last click has disabled it, and R gives 
 
 test "holding Enter on the button uses one take-back" {
   set_time_limit(120s)
-  tab = open_road(36)
-  start_and_race_for(tab, 2s)
+  tab = open_race("/?road=36", at: 2s)
   tab.focus("Take back")
   tab.key_down("enter")
   race_for(tab, 1s)
@@ -286,7 +269,7 @@ test "holding Enter on the button uses one take-back" {
 test "on a phone, the button is big enough for a finger, and no button overlaps anything" {
   set_time_limit(120s)
   (width, height) = each((360, 640), (360, 540), (320, 568), (568, 320), (667, 375), (844, 390))
-  tab = start_on_phone(width, height)
+  tab = open_countdown("/?road=36", phone: (width, height))
   button = tab.bounding_box("Take back")
   expect min(button.width, button.height) >= 44.0 and button.x + button.width <= F64(width)
   expect not tab.overflows_horizontally("Take back")
@@ -299,8 +282,7 @@ test "on a phone, the button is big enough for a finger, and no button overlaps 
 
 test "a tap on the button takes back once, and doesn't steer" {
   set_time_limit(180s)
-  tab = start_on_phone(360, 640)
-  race_for(tab, 20s)
+  tab = open_race("/?road=36", phone: (360, 640), at: 20s)
   tab.tap("Take back")
   expect_countdown(tab, 66, 43)
   expect_practice_finish_on_road_36(tab, "1 take-back")
@@ -309,8 +291,7 @@ test "a tap on the button takes back once, and doesn't steer" {
 test "a finger on the button doesn't steer, and it works while another finger does" {
   set_time_limit(120s)
   is_steering = each(false, true)
-  tab = start_on_phone(360, 640)
-  race_for(tab, 1s)
+  tab = open_race("/?road=36", phone: (360, 640), at: 1s)
   if is_steering { tab.finger_down(css(".wheel"), 40.0, 500.0) }
   tab.finger_down("Take back", 20.0, 20.0, finger: 2)
   expect tab.count(css(".pads .held:last-child")) == 0

@@ -1,6 +1,6 @@
 // Buttons and fingers. Finger 1 steers, and finger 2 is the one that's tried on the buttons.
 import test_tabs { BrowserTab, css, wait }
-import ./helpers { count_in, open_phone, start_on_phone, steer_shown, wait_for_results }
+import ./helpers { count_in, open_countdown, open_race, steer_shown, wait_for_results }
 
 with test_tabs
 
@@ -13,17 +13,9 @@ fn tap(tab: BrowserTab, button: Str) {
 
 fn is_muted(tab: BrowserTab) -> Bool { tab.attribute("Mute", "aria-pressed") == "true" }
 
-// Returns three seconds into a race on road 36.
-fn racing() -> BrowserTab {
-  tab = start_on_phone(360, 640)
-  count_in(tab)
-  wait(3s)
-  tab
-}
-
 test "Mute and Pause take a tap while another finger steers" {
   set_time_limit(120s)
-  tab = racing()
+  tab = open_race("/?road=36", phone: (360, 640), at: 3s)
   steer_left(tab)
   for should_be_muted in [true, false] {
     tap(tab, "Mute")
@@ -43,7 +35,7 @@ test "Mute and Pause take a tap while another finger steers" {
 
 test "a finger that slides off Take back or Pause, or onto Take back, does nothing" {
   set_time_limit(120s)
-  tab = racing()
+  tab = open_race("/?road=36", phone: (360, 640), at: 3s)
   steer_left(tab)
   for button in ["Take back", "Pause"] {
     tab.finger_down(button, 20.0, 20.0, finger: 2)
@@ -98,7 +90,7 @@ test "a race's button acts once for a tap and for nothing else, whatever another
   set_time_limit(300s)
   steering = each(Steering.all)
   is_held = steering is :throughout | :lands_meanwhile
-  tab = start_on_phone(360, 640)
+  tab = open_countdown("/?road=36", phone: (360, 640))
   for button in ["Mute", "Take back", "Pause"] {
     for gesture in Gesture.all {
       tab.press("r")
@@ -129,8 +121,7 @@ test "a race's button acts once for a tap and for nothing else, whatever another
 test "the buttons before and after a race do the same with a finger held on the road as without" {
   set_time_limit(180s)
   is_held = each(false, true)
-  tab = open_phone(360, 640, address: "/?road=571")
-  tab.tap("Start the race")
+  tab = open_countdown("/?road=571", phone: (360, 640))
   if is_held { steer_left(tab) }
   for buttons in [["Pause", "Resume"], ["Pause", "Start over"], ["Pause", "Menu", "Start a tour"]] {
     for button in buttons {
@@ -152,7 +143,7 @@ test "the buttons before and after a race do the same with a finger held on the 
 }
 
 test "a finger that's put on the road during a pause steers when another resumes the race" {
-  tab = racing()
+  tab = open_race("/?road=36", phone: (360, 640), at: 3s)
   tab.tap("Pause")
   wait(1s)
   dialog = tab.bounding_box(css(".pause"))
@@ -166,7 +157,7 @@ test "a finger that's put on the road during a pause steers when another resumes
 }
 
 test "a steering finger doesn't press a button that appears under it" {
-  tab = racing()
+  tab = open_race("/?road=36", phone: (360, 640), at: 3s)
   tab.press("p")
   button = tab.bounding_box("Start over")
   tab.press("p")
@@ -178,7 +169,7 @@ test "a steering finger doesn't press a button that appears under it" {
 }
 
 test "a double tap on Pause leaves the race paused, and an interrupted tap does nothing" {
-  tab = racing()
+  tab = open_race("/?road=36", phone: (360, 640), at: 3s)
   tab.finger_down("Take back", 20.0, 20.0)
   tab.cancel_touch()
   expect tab.is_visible("3 left")

@@ -3,7 +3,7 @@ import json
 import test_tabs { BrowserTab, css, wait }
 import ./ball { Ball }
 import ./drivings { Swerve, piloted_tour, quick_third_leg, rich_third_leg, second_leg, whole_tour }
-import ./helpers { open_game, open_tour, reach_third_leg, swerve_in_leg, wait_for_results }
+import ./helpers { open_title, reach_third_leg, swerve_in_leg, wait_for_results }
 import ./picture/camera { Camera }
 import ./records { Records }
 import ./run { Run }
@@ -65,7 +65,7 @@ fn expect_ghost(tab: BrowserTab, start: Run, best: Run) {
 
 test "a tour's best lasts, is only replaced by a higher score, and leaves roads' bests alone" {
   set_time_limit(400s)
-  tab = open_tour(1779)
+  tab = open_title("/?tour=1779")
   tab.store(:local, "best-runs", road_best)
   reach_third_leg(tab)
   expect kept(tab) is none
@@ -93,7 +93,7 @@ test "a tour's best lasts, is only replaced by a higher score, and leaves roads'
 test "a single race is no tour's best, and the title tells the two apart" {
   set_time_limit(180s)
   tour = piloted_tour(36)
-  tab = open_game(frame_rate: 4, address: "/?tour=36")
+  tab = open_title("/?tour=36")
   tab.store(:local, "best-tours", saved_text(tour))
   tab.click("Start the race")
   wait_for_results(tab)
@@ -111,7 +111,7 @@ test "the best's ghost races in each leg, with the urn and clock that it had" {
   set_time_limit(300s)
   (best, own) = (piloted_tour(1779), whole_tour(quick_third_leg))
   expect best.finishes[1].setup.remembered != own.finishes[1].setup.remembered
-  tab = open_tour(1779)
+  tab = open_title("/?tour=1779")
   tab.store(:local, "best-tours", saved_text(best))
   tab.click("Start a tour")
   for i, leg in own.finishes {
@@ -130,7 +130,7 @@ test "the best's ghost races in each leg, with the urn and clock that it had" {
 test "tabs that finish at the same moment keep the higher score, and each other's tours" {
   set_time_limit(400s)
   (quick, rich, other) = (whole_tour(quick_third_leg), whole_tour(rich_third_leg), piloted_tour(7))
-  tab = open_tour(1779)
+  tab = open_title("/?tour=1779")
   reach_third_leg(tab)
 
   // A tab that the browser has frozen doesn't even hear of a change.
@@ -156,7 +156,7 @@ test "tabs that finish at the same moment keep the higher score, and each other'
 
 test "with no room to save it, a tour's best still lasts until the page is closed" {
   set_time_limit(300s)
-  tab = open_tour(1779)
+  tab = open_title("/?tour=1779")
   tab.set_storage_full(true)
   reach_third_leg(tab)
   _ = finish(tab, rich_third_leg)

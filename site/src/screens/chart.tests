@@ -1,6 +1,6 @@
 import test_tabs { BrowserTab, css, wait }
 import ../color { Color }
-import ../helpers { color_shown, drive_until, start_on_phone, start_race, wait_for_results }
+import ../helpers { color_shown, drive_until, open_countdown, open_race, wait_for_results }
 import ../race { Race }
 import ../story { Stretch }
 
@@ -67,7 +67,7 @@ fn expect_ribbons(tab: BrowserTab, model: Race) {
 
 test "the chart shows the race that was driven, and follows the stretch that's chosen" {
   set_time_limit(180s)
-  tab = start_race()
+  tab = open_race("/?road=7")
   var model = Race(7)
   drive_until(tab, edit model, :greedy, _ => false)
   wait(2s)
@@ -107,7 +107,7 @@ test "the chart shows the race that was driven, and follows the stretch that's c
 
 // The results of road 36, scrolled down to the bars, with rows 101–120 chosen.
 fn results_on_phone(width: Int, height: Int) -> BrowserTab {
-  tab = start_on_phone(width, height)
+  tab = open_countdown("/?road=36", phone: (width, height))
   wait_for_results(tab)
   tab.tap("Follow rows 101–120")
   tab

@@ -1,7 +1,7 @@
 import test_tabs { BrowserTab, css, wait }
 import ../color { Color }
 import ../drivings { quick_third_leg, whole_tour }
-import ../helpers { color_shown, open_tour, reach_third_leg, swerve_in_leg, wait_for_results }
+import ../helpers { color_shown, open_title, reach_third_leg, swerve_in_leg, wait_for_results }
 import ../urn { Urn }
 
 with test_tabs
@@ -20,7 +20,7 @@ fn expect_ribbons(tab: BrowserTab, canvas: Str, x: F64, urn: Urn) {
 
 test "the end of a tour shows the score, each leg's figures, and their ribbons side by side" {
   set_time_limit(300s)
-  tab = open_tour(1779)
+  tab = open_title("/?tour=1779")
   reach_third_leg(tab)
   swerve_in_leg(tab, quick_third_leg)
   wait_for_results(tab)

@@ -1,6 +1,8 @@
-import test_tabs { BrowserTab, css, open_blank_tab, role, wait }
+import test_tabs { BrowserTab, css, role, wait }
 import ../color { Color }
-import ../helpers { color_shown, drive_until, gauges_for, open_game, start_race }
+import ../helpers {
+  color_shown, drive_until, gauges_for, open_countdown, open_race, open_title, race_for,
+}
 import ../picture/camera { Camera }
 import ../race { Race }
 
@@ -36,7 +38,7 @@ fn expect_beads(tab: BrowserTab, model: Race) {
 
 test "the gauges, the clock and the painted urn and tiles follow the race" {
   set_time_limit(120s)
-  tab = start_race()
+  tab = open_race("/?road=7")
   var model = Race(7)
   drive_until(tab, edit model, :careful, race => race.ticks == 320)
   expect tab.texts(css(".gauge")) == gauges_for(model)
@@ -62,7 +64,7 @@ test "the gauges, the clock and the painted urn and tiles follow the race" {
 
 test "a touched tile is still painted in its own color, and only it has an outline" {
   set_time_limit(120s)
-  tab = start_race()
+  tab = open_race("/?road=7")
   var model = Race(7)
 
   // Stop in the middle of a hop, when the ball and its trail don't hide the tile that it left.
@@ -92,7 +94,7 @@ test "a touched tile is still painted in its own color, and only it has an outli
 
 test "a driver who chases red is warned, and then taken over" {
   set_time_limit(120s)
-  tab = start_race()
+  tab = open_race("/?road=7")
   var model = Race(7)
   expect tab.count(css(".notice")) == 0
   drive_until(
@@ -107,13 +109,12 @@ test "a driver who chases red is warned, and then taken over" {
 }
 
 test "a leg's countdown names its prize and time, and its prizes don't add to its clock" {
-  tab = open_game(address: "/?tour=1779")
-  tab.click("Start a tour")
+  tab = open_countdown("/?tour=1779")
   expect tab.texts(css(".briefing > *"))
     == ["Leg 1 of 3: 60.00 s to sunset", "Green is the prize, and banks 0.20 s a tile"]
   expect tab.texts(css(".prize b")) == ["Green prize +0.00 s"]
 
-  wait(11_800ms)
+  race_for(tab, 10s)
   var model = Race(1779)
   for _ in 0..400 { model.step(:straight) }
   tenths = 2 * (model.road.urn.count(:green) - 3)
@@ -124,11 +125,7 @@ test "a leg's countdown names its prize and time, and its prizes don't add to it
 
 test "on a phone, a tour's buttons are in view, and its figures cover nothing else" {
   (width, height) = each((360, 640), (390, 844), (667, 375))
-  tab = open_blank_tab()
-  tab.add_touch_screen()
-  tab.resize(width, height)
-  tab.set_frame_rate(4)
-  tab.visit("/?tour=99999997")
+  tab = open_title("/?tour=99999997", phone: (width, height))
   button = tab.bounding_box("Start a tour")
   expect button.y + button.height <= F64(height) and not tab.overflows_horizontally(css(".title"))
 

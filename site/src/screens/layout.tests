@@ -1,7 +1,7 @@
 // Where a race's figures and buttons are, on screens of each size.
 import test_tabs { BrowserTab, becomes_true, css, wait }
 import ../color { Color }
-import ../helpers { color_shown, count_in, open_phone }
+import ../helpers { color_shown, open_countdown, open_race }
 
 with test_tabs
 
@@ -17,19 +17,10 @@ fn expect_clear(tab: BrowserTab, selector: Str, width: Int, height: Int) {
   }
 }
 
-// Returns 30 seconds into the race or the first leg.
-fn half_way(address: Str) -> BrowserTab {
-  tab = open_phone(360, 640, address: address)
-  tab.press("enter")
-  count_in(tab)
-  wait(30s)
-  tab
-}
-
 test "on the smallest screens, a race's figures and buttons are in view and clear of each other" {
   set_time_limit(180s)
   address = each("/?road=36", "/?tour=1779")
-  tab = half_way(address)
+  tab = open_race(address, phone: (360, 640), at: 30s)
   if address == "/?road=36" { expect tab.is_visible("121 of 240 rows") }
   for (width, height) in [(320, 440), (320, 454), (360, 480), (360, 540), (480, 320)] {
     expect_clear(tab, figures, width, height)
@@ -43,8 +34,7 @@ const heights = [320, 360, 439, 440, 480, 540, 575, 576, 640, 780, 1000]
 test "at any size from the smallest up, nothing on the stage overlaps, and no button shrinks" {
   set_time_limit(300s)
   is_tour = each(false, true)
-  tab = open_phone(360, 640, address: if is_tour { "/?tour=1779" } else { "/?road=571" })
-  tab.press("enter")
+  tab = open_countdown(if is_tour { "/?tour=1779" } else { "/?road=571" }, phone: (360, 640))
 
   // A tour has the most to show in its countdown, and a race as it warns of a takeover.
   if not is_tour {
@@ -71,8 +61,7 @@ test "at any size from the smallest up, nothing on the stage overlaps, and no bu
 
 test "the urn is painted in the place that's kept for it" {
   (width, height) = each((320, 440), (480, 320))
-  tab = open_phone(width, height)
-  tab.press("enter")
+  tab = open_countdown("/?road=36", phone: (width, height))
   wait(250ms)
   place = tab.bounding_box(css(".urn"))
   beads = List.filled_by(12, i => {

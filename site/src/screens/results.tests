@@ -1,6 +1,6 @@
 import test_tabs { BrowserTab, css, role, wait }
 import ../drivings { Swerve, driven, no_swerve, second_leg }
-import ../helpers { color_shown, open_tour, swerve_in_leg, wait_for_results }
+import ../helpers { color_shown, open_countdown, swerve_in_leg, wait_for_results }
 import ../picture/camera { Camera }
 import ../wording { seconds }
 
@@ -26,8 +26,7 @@ fn expect_second_leg_of_1779(tab: BrowserTab) {
 
 test "a finish hands on its beads and time, which a lost try at the next leg doesn't change" {
   set_time_limit(300s)
-  tab = open_tour(1779)
-  tab.click("Start a tour")
+  tab = open_countdown("/?tour=1779")
   wait_for_results(tab)
   expect tab.texts(css(".leg, .results h1")) == ["Leg 1 of 3, on road 1779", "Finished in 52.85 s"]
   expect tab.is_visible("5 red, 1 yellow, 4 green and 2 blue")
@@ -62,8 +61,7 @@ test "a finish hands on its beads and time, which a lost try at the next leg doe
 
 test "a leg that was won can be raced again, and only its latest try counts" {
   set_time_limit(300s)
-  tab = open_tour(36)
-  tab.click("Start a tour")
+  tab = open_countdown("/?tour=36")
   swerve_in_leg(tab, Swerve { steer: :left, first: 1931, last: 1940 })
   wait_for_results(tab)
   earlier = tab.texts(css(".sum dd"))
@@ -86,8 +84,7 @@ test "a leg that was won can be raced again, and only its latest try counts" {
 
 test "a later leg's sun sets by its own clock, whatever prizes it has won" {
   set_time_limit(300s)
-  tab = open_tour(60)
-  tab.click("Start a tour")
+  tab = open_countdown("/?tour=60")
   wait_for_results(tab)
   tab.click("Go on to leg 2")
   expect tab.texts(css(".briefing > b")) == ["Leg 2 of 3: 52.20 s to sunset"]

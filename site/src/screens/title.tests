@@ -1,5 +1,5 @@
 import test_tabs { css, open_tab, role, wait }
-import ../helpers { gauges_for, open_game }
+import ../helpers { gauges_for, open_title, race_for }
 import ../race { Race }
 
 with test_tabs
@@ -10,15 +10,15 @@ test "with no road in the address, or a bad one, it's the road of the day" {
 }
 
 test "the hint about keys names each of them" {
-  expect open_game().texts(css(".with-keys kbd")) == ["←", "→", "A", "D", "P", "R", "B"]
+  expect open_title("/?road=7").texts(css(".with-keys kbd")) == ["←", "→", "A", "D", "P", "R", "B"]
 }
 
 test "a typed road goes in the address, and it's the one that's raced" {
-  tab = open_game()
+  tab = open_title("/?road=7")
   tab.type("Road", "4242")
   expect tab.address() == "/?road=4242"
   tab.press("enter")
-  wait(5800ms)
+  race_for(tab, 4s)
 
   var model = Race(4242)
   for _ in 0..160 { model.step(:straight) }
@@ -28,7 +28,7 @@ test "a typed road goes in the address, and it's the one that's raced" {
 }
 
 test "a road that isn't a number can't be started, until the dice replace it" {
-  tab = open_game()
+  tab = open_title("/?road=7")
   tab.type("Road", "park")
   expect tab.is_disabled("Start the race")
   expect tab.texts(role(:alert)) == ["A road is a whole number from 1 to 99999999."]
@@ -38,19 +38,19 @@ test "a road that isn't a number can't be started, until the dice replace it" {
 }
 
 test "a tour in the address is ready to start, and outranks a road if its number is valid" {
-  tab = open_game(address: each("/?tour=60", "/?tour=60&road=7", "/?road=7&tour=60"))
+  tab = open_title(each("/?tour=60", "/?tour=60&road=7", "/?road=7&tour=60"))
   expect tab.value("Tour") == "60" and tab.is_focused("Start a tour")
   tab.press("enter")
   expect tab.texts(css(".prize small")) == ["Leg 1 of 3"]
 }
 
 test "with a bad tour in the address, it's the road that opens" {
-  tab = open_game(address: "/?tour={each("0", "", "red", "100000000")}&road=7")
+  tab = open_title("/?tour={each("0", "", "red", "100000000")}&road=7")
   expect tab.value("Road") == "7" and tab.is_focused("Start the race")
 }
 
 test "a typed tour goes in the address, and the title names its roads" {
-  tab = open_game(address: "/?tour=60")
+  tab = open_title("/?tour=60")
   tab.type("Tour", "99999999")
   expect tab.address() == "/?tour=99999999" and tab.is_visible("roads 99999999, 1 and 2")
   tab.type("Tour", "park")
@@ -59,7 +59,7 @@ test "a typed tour goes in the address, and the title names its roads" {
 }
 
 test "the same number starts a tour or a single race, and the address says which" {
-  tab = open_game()
+  tab = open_title("/?road=7")
   tab.click("Start a tour")
   expect tab.address() == "/?tour=7" and tab.count(css(".briefing, .prize")) == 2
   tab.reload()
