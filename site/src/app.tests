@@ -1,5 +1,6 @@
 import test_tabs { becomes_true, css, wait }
 import ./color { Color }
+import ./drivings { unsteered }
 import ./helpers {
   color_shown, gauges_for, open_countdown, open_race, open_title, wait_for_results,
 }
@@ -83,9 +84,7 @@ test "the frame rate has no effect on a race with no steering" {
   tab = open_title("/?road=7", frame_rate: each(5, 50))
   tab.click("Start the race")
   wait(5800ms)
-  var model = Race(7)
-  for _ in 0..160 { model.step(:straight) }
-  expect tab.texts(css(".gauge")) == gauges_for(model)
+  expect tab.texts(css(".gauge")) == gauges_for(unsteered(7, 160))
 }
 
 test "below four frames a second, the race slows down" {
@@ -94,9 +93,8 @@ test "below four frames a second, the race slows down" {
 
   // These 24 frames count for a quarter of a second each, of which the countdown takes 72 ticks.
   wait(12s)
-  var model = Race(7)
-  for _ in 0..24 * 10 - 72 { model.step(:straight) }
-  expect tab.texts(css(".gauge")) == gauges_for(model) and tab.is_visible("56 s")
+  expect tab.texts(css(".gauge")) == gauges_for(unsteered(7, 24 * 10 - 72))
+    and tab.is_visible("56 s")
 }
 
 test "the computer drives behind the title, unless motion is to be reduced" {

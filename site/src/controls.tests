@@ -1,5 +1,5 @@
 import test_tabs { BrowserTab, css, wait }
-import ./helpers { count_in, gauges_for, open_countdown, open_race, wait_for_results }
+import ./helpers { count_in, gauges_for, open_countdown, open_race, steer_shown, wait_for_results }
 import ./race { Race }
 
 with test_tabs
@@ -11,8 +11,7 @@ fn expect_steering(tab: BrowserTab, edit model: Race, steer: Steer, frames: Int)
   wait(100ms * frames)
   for _ in 0..4 * frames { model.step(steer) }
   expect tab.texts(css(".gauge")) == gauges_for(model)
-  expect tab.count(css(".pads .held:first-child")) == if steer == :left { 1 } else { 0 }
-  expect tab.count(css(".pads .held:last-child")) == if steer == :right { 1 } else { 0 }
+  expect steer_shown(tab) == steer
 }
 
 test "of two held keys the newer steers, and the older takes over when it's let go" {
@@ -63,5 +62,5 @@ test "a finger that's lifted only at the results doesn't steer the next race" {
   tab.finger_up()
   tab.click("New road")
   expect tab.is_visible("60 s") and tab.address() != "/?road=7"
-  expect tab.count(css(".pads .held")) == 0
+  expect steer_shown(tab) == :straight
 }

@@ -1,7 +1,9 @@
-// Ways to drive a tour, which the tests of the rules and of the page share. The swerves are for
-// tour 1779.
+// Ways to drive a race or a tour, which the tests of the rules and of the page share. The swerves
+// are for tour 1779.
 import ./ball { Steer }
 import ./pilot
+import ./race { Race }
+import ./road { Seed }
 import ./run { Run }
 import ./tour { Tour }
 
@@ -37,9 +39,15 @@ pub fn driven(number: Int, swerves: [Swerve]) -> Tour {
 
 pub fn whole_tour(third_leg: Swerve) -> Tour { driven(1779, [no_swerve, second_leg, third_leg]) }
 
-pub fn piloted(take start: Run) -> Run {
+// A race after this many ticks with no steering.
+pub fn unsteered(road: Seed, ticks: Int) -> Race {
+  run.replayed(road, List.filled(ticks, :straight)).race
+}
+
+// The computer drives this run to its end.
+pub fn piloted(take start: Run, style: pilot.Style = :careful) -> Run {
   var attempt = start
-  while attempt.race.ending() is none { attempt.step(pilot.steer(attempt.race, :careful)) }
+  while attempt.race.ending() is none { attempt.step(pilot.steer(attempt.race, style)) }
   attempt
 }
 

@@ -1,33 +1,16 @@
 import json
 import test_tabs { css, wait }
 import ./ball { Steer }
-import ./helpers { gauges_for, open_title, race_for, wait_for_results }
-import ./picture/camera { Camera }
-import ./pilot
+import ./drivings { piloted, unsteered }
+import ./helpers { expect_ghost_painted, gauges_for, open_title, race_for, wait_for_results }
 import ./wording
 
 with test_tabs
-
-// One of the rare roads that can be finished with no steering, which makes for a quick test.
-fn effortless_run() -> Run {
-  for seed in 1..=500 {
-    attempt = run.replayed(seed, List.filled(2400, :straight))
-    if attempt.race.ending() == :finished { return attempt }
-  }
-
-  panic("every road needs steering")
-}
 
 fn saved_text(attempt: Run) -> Text {
   var records = Records {}
   records.note(attempt)
   json.encode(records)
-}
-
-fn careful_run(seed: Seed) -> Run {
-  var attempt = Run(seed)
-  while attempt.race.ending() is none { attempt.step(pilot.steer(attempt.race, :careful)) }
-  attempt
 }
 
 // With no steering, road 36 takes 56.82 s. This swerve makes it 57.07 s.
@@ -36,29 +19,26 @@ fn slow_run() -> Run {
   run.replayed(36, steers)
 }
 
+// Road 36 is one of the rare roads that can be finished with no steering.
 test "a finish is timed, and is still the best after a reload" {
   set_time_limit(180s)
-  expected = effortless_run()
-  time = wording.seconds(expected.race.ticks)
   tab = open_title("/?road=7")
-  tab.type("Road", "{expected.seed}")
+  tab.type("Road", "36")
   tab.click("Start the race")
   wait_for_results(tab)
-  expect tab.texts(css(".results h1")) == ["Finished in {time}"]
-  expect tab.is_visible(
-    "Road {expected.seed}. Your first finish here. Next time, you race its ghost."
-  )
+  expect tab.texts(css(".results h1")) == ["Finished in 56.82 s"]
+  expect tab.is_visible("Road 36. Your first finish here. Next time, you race its ghost.")
 
   tab.reload()
-  expect tab.is_visible("Your best here is {time}. Its ghost will race you.")
+  expect tab.is_visible("Your best here is 56.82 s. Its ghost will race you.")
   tab.type("Road", "999")
   expect not tab.has_text(css(".start"), "Your best")
 }
 
-// Roads 36 and 60 can both be finished with no steering, and 60 is the quicker.
+// Road 60 needs no steering either, and is quicker.
 test "of two tabs that race at once, a first finish is kept and a slower one changes nothing" {
   set_time_limit(300s)
-  best = careful_run(36)
+  best = piloted(Run(36))
   expect best.race.ending() == :finished and best.race.ticks < 2273
 
   (slower, first) = (open_title("/?road=7"), open_title("/?road=7"))
@@ -79,31 +59,22 @@ test "of two tabs that race at once, a first finish is kept and a slower one cha
 }
 
 test "the ghost drives the saved run, and drops nothing in the player's urn" {
-  best = careful_run(7)
+  best = piloted(Run(7))
   tab = open_title("/?road=7")
   tab.store(:local, "best-runs", saved_text(best))
   tab.click("Start the race")
   race_for(tab, 4s)
   tab.click("Pause")
-  tab.resize(1280, 800)
-  wait(250ms)
-  player = run.replayed(7, List.filled(160, :straight)).race
+  (player, ghost) = (unsteered(7, 160), run.replayed(7, best.driving[..160]).race.ball)
   expect tab.texts(css(".gauge")) == gauges_for(player)
-
-  // The ghost whitens what's behind it, so that it has no channel as dark as each tile has.
-  ghost = run.replayed(7, best.driving[..160]).race.ball
-  camera = Camera(1280.0, 800.0, F64(player.ball.along) / 10_000.0, player.bends)
-  row = F64(ghost.along) / 10_000.0
-  ground = camera.point(F64(ghost.across) / 10_000.0, row)
-  expect ghost.motion == :rolling and ghost.row() > player.ball.row()
-  pixel = tab.color_at(css(".scene"), ground.x, ground.y - 0.2 * camera.lane_width(row))
-  expect min(pixel.r, min(pixel.g, pixel.b)) > 120
+  expect ghost.row() > player.ball.row()
+  expect_ghost_painted(tab, player, ghost)
 }
 
 // The tested claims in game.stet check the ghost after each of these steps.
 test "the ghost waits out a pause, starts over with the player, and stays on its own road" {
   set_time_limit(120s)
-  best = careful_run(7)
+  best = piloted(Run(7))
   tab = open_title("/?road=7")
   tab.store(:local, "best-runs", saved_text(best))
   tab.click("Start the race")
@@ -123,7 +94,7 @@ test "the ghost waits out a pause, starts over with the player, and stays on its
 
 test "a finish isn't called the first if another tab saved a faster one during a pause" {
   set_time_limit(180s)
-  best = careful_run(36)
+  best = piloted(Run(36))
   tab = open_title("/?road=7")
   tab.type("Road", "36")
   tab.click("Start the race")
@@ -139,9 +110,9 @@ test "the results go by the best that's saved when the race ends, whatever it be
   set_time_limit(300s)
   (at_start, at_end, road, said) = each<(Run?, Run?, Int, Text)>(
     (none, some(slow_run()), 36, "A new best, by 0.25 s!"),
-    (some(slow_run()), some(careful_run(36)), 36, "Your best is 48.50 s."),
-    (some(careful_run(36)), none, 36, "Your first finish here. Next time, you race its ghost."),
-    (none, some(careful_run(7)), 7, "Your best is {wording.seconds(careful_run(7).race.ticks)}."),
+    (some(slow_run()), some(piloted(Run(36))), 36, "Your best is 48.50 s."),
+    (some(piloted(Run(36))), none, 36, "Your first finish here. Next time, you race its ghost."),
+    (none, some(piloted(Run(7))), 7, "Your best is {wording.seconds(piloted(Run(7)).race.ticks)}."),
   )
   tab = open_title("/?road=7")
   tab.store(:local, "best-runs", at_start.map(saved_text))
@@ -184,13 +155,13 @@ fn overwritten_by(text: Text?) -> Records? {
 
 test "two tabs that finish at the same moment both keep their finish" {
   set_time_limit(180s)
-  kept = overwritten_by(saved_text(careful_run(7))) else panic("nothing is saved")
-  expect kept.best(7) == careful_run(7) and kept.best(36)?.race.ticks == 2273
+  kept = overwritten_by(saved_text(piloted(Run(7)))) else panic("nothing is saved")
+  expect kept.best(7) == piloted(Run(7)) and kept.best(36)?.race.ticks == 2273
 }
 
 test "of two finishes at the same moment on one road, the faster is kept, whichever was saved last" {
   set_time_limit(180s)
-  other = each(slow_run(), careful_run(36))
+  other = each(slow_run(), piloted(Run(36)))
   expect overwritten_by(saved_text(other))?.best(36)?.race.ticks == min(other.race.ticks, 2273)
 }
 
@@ -201,7 +172,7 @@ test "bests that someone has cleared don't come back" {
 
 test "the computer's finish behind the title isn't saved" {
   set_time_limit(180s)
-  demo = careful_run(7)
+  demo = piloted(Run(7))
   tab = open_title("/?road=7")
   tab.resize(800, 400)
   wait(25ms * demo.race.ticks - 2s)

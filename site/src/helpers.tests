@@ -1,8 +1,9 @@
 // The steps and readings that the page's tests share.
 import test_tabs { BrowserTab, becomes_true, css, open_blank_tab, wait }
-import ./ball { Steer }
+import ./ball { Ball, Steer }
 import ./color { Color }
 import ./drivings { Swerve, second_leg }
+import ./picture/camera { Camera }
 import ./pilot
 import ./race { Race }
 
@@ -131,6 +132,28 @@ pub fn gauges_for(model: Race) -> List<Text> {
 
 // How the ball is being steered, as the pads show it.
 pub fn steer_shown(tab: BrowserTab) -> Steer {
-  if tab.count(css(".pads .held:first-child")) == 1 { return :left }
-  if tab.count(css(".pads .held:last-child")) == 1 { :right } else { :straight }
+  match (tab.count(css(".pads .held:first-child")), tab.count(css(".pads .held:last-child"))) {
+    (0, 0) => :straight
+    (1, 0) => :left
+    (0, 1) => :right
+    else => panic("more than one pad is held")
+  }
+}
+
+// Makes the window large enough to tell things apart by their pixels, and returns the camera that
+// should then be following this race. The race has to be standing still.
+pub fn look_closely(tab: BrowserTab, race: Race) -> Camera {
+  tab.resize(1280, 800)
+  wait(250ms)
+  Camera(1280.0, 800.0, F64(race.ball.along) / 10_000.0, race.bends)
+}
+
+// A ghost whitens what's behind it, so that it has no channel as dark as each tile has.
+pub fn expect_ghost_painted(tab: BrowserTab, player: Race, ghost: Ball) {
+  expect ghost.motion == :rolling
+  camera = look_closely(tab, player)
+  row = F64(ghost.along) / 10_000.0
+  ground = camera.point(F64(ghost.across) / 10_000.0, row)
+  pixel = tab.color_at(css(".scene"), ground.x, ground.y - 0.2 * camera.lane_width(row))
+  expect min(pixel.r, min(pixel.g, pixel.b)) > 120
 }

@@ -1,6 +1,7 @@
 import random
 import test_tabs { BrowserTab, css, wait }
-import ./helpers { count_in, open_countdown, open_race, open_title, wait_for_results }
+import ./ball { Steer }
+import ./helpers { count_in, open_countdown, open_race, open_title, steer_shown, wait_for_results }
 
 with test_tabs
 
@@ -48,17 +49,19 @@ test "an arrow that's put down during a pause steers when the race goes on" {
   tab.key_down("left")
   tab.press("p")
   count_in(tab)
-  expect tab.count(css(".pads .held:first-child")) == 1
+  expect steer_shown(tab) == :left
 }
 
 type Arrow = left | right | a | d
 type Step = toggle | enter | pause_or_resume | restart | menu | pass_time
 
-// The pads show how the ball is being steered. `down` has the keys in the order they were pressed.
-fn expect_pads(tab: BrowserTab, down: [Arrow]) {
-  newest = down.last()
-  expect tab.count(css(".pads .held:first-child")) == Int(newest is some(:left | :a))
-  expect tab.count(css(".pads .held:last-child")) == Int(newest is some(:right | :d))
+// `down` has the keys in the order they were pressed.
+fn steer_for(down: [Arrow]) -> Steer {
+  match down.last() {
+    some(:left | :a) => :left
+    some(:right | :d) => :right
+    none => :straight
+  }
 }
 
 // Opening a page takes most of the time, so this takes a few long walks and not many short ones.
@@ -84,18 +87,18 @@ test "the newest key that's down steers, on whichever screen it went down or up"
       :pass_time => wait(2s)
     }
 
-    if tab.is_visible("Pause") { expect_pads(tab, down) }
+    if tab.is_visible("Pause") { expect steer_shown(tab) == steer_for(down) }
   }
 
   if not tab.is_visible("Pause") { tab.press("enter") }
-  expect_pads(tab, down)
+  expect steer_shown(tab) == steer_for(down)
 }
 
 test "a key that's already down at the title steers" {
   tab = open_title("/?road=7")
   tab.key_down("a")
   tab.press("enter")
-  expect_pads(tab, [:a])
+  expect steer_shown(tab) == :left
 }
 
 test "a key that's still down at the results steers the next race" {
@@ -105,5 +108,5 @@ test "a key that's still down at the results steers the next race" {
   wait_for_results(tab)
   expect tab.is_visible("The sun went down")
   tab.press("r")
-  expect_pads(tab, [:left])
+  expect steer_shown(tab) == :left
 }

@@ -1,3 +1,5 @@
+import ./drivings { unsteered }
+
 // Holds each steer for a third of a second, over and over, and checks every tick until the race
 // ends.
 fn drive(seed: Seed, steers: [Steer], check: fn(Race, Race), setup: Setup = Setup {}) -> Race {
@@ -69,44 +71,38 @@ fn hold(edit race: Race, steer: Steer, ticks: Int) {
   for _ in 0..ticks { race.step(steer) }
 }
 
-fn straight_to(seed: Seed, ticks: Int) -> Race {
-  var race = Race(seed)
-  hold(edit race, :straight, ticks)
-  race
-}
-
 test "a take-back goes back three seconds on the clock, or to the start" {
   (from, to) = each((0, 0), (1, 0), (119, 0), (120, 0), (121, 1), (800, 680))
-  var race = straight_to(36, from)
+  var race = unsteered(36, from)
   race.take_back()
-  expect (race.ticks, race.ball) == (to, straight_to(36, to).ball)
+  expect (race.ticks, race.ball) == (to, unsteered(36, to).ball)
   expect race.is_practice() and race.take_backs_left() == 2
 }
 
 test "a take-back does nothing once three are used, or the race has ended" {
-  var spent = straight_to(36, 800)
+  var spent = unsteered(36, 800)
   for _ in 0..3 { spent.take_back() }
   expect spent.ticks == 440
 
-  var race = each(spent, straight_to(36, 2400), straight_to(571, 2400), straight_to(7, 2400))
+  var race = each(spent, unsteered(36, 2400), unsteered(571, 2400), unsteered(7, 2400))
   before = copy race
   race.take_back()
   expect race == before
 }
 
 test "the same line after a take-back drops no second beads, and builds the same road" {
-  var race = straight_to(36, 800)
+  var race = unsteered(36, 800)
   race.take_back()
   hold(edit race, :straight, 120)
-  expect race.road == straight_to(36, 800).road
+  expect race.road == unsteered(36, 800).road
   hold(edit race, :straight, 2400)
   expect race.ending() == :finished and race.ticks == 2273
   expect Color.all.map(color => race.road.urn.count(color)) == [79, 47, 49, 42]
 }
 
 test "another line after a take-back adds beads, but changes no tile that was seen" {
-  seen = straight_to(36, 800).road
-  var race = straight_to(36, 800)
+  seen = unsteered(36, 800).road
+  var race = unsteered(36, 800)
   race.take_back()
   hold(edit race, :left, 20)
   hold(edit race, :straight, 200)
@@ -123,11 +119,11 @@ test "with no take-back, the line runs through the beads' tiles" (seed: Seed, st
 }
 
 test "the line leaves out a swerve that was taken back, though its beads stay" {
-  var race = straight_to(36, 320)
+  var race = unsteered(36, 320)
   hold(edit race, :left, 80)
   race.take_back()
   hold(edit race, :straight, 120)
-  expect race.line() == straight_to(36, 400).line()
+  expect race.line() == unsteered(36, 400).line()
   expect race.road.urn.beads.size > 12 + race.line().size
 }
 

@@ -1,16 +1,9 @@
-import ./drivings { practiced }
+import ./drivings { piloted, practiced }
 import ./pilot
 
 // The computer drives road 7, after dawdling for some ticks at the start.
 fn attempt(idle_ticks: Int, style: pilot.Style = :careful) -> Run {
-  var attempt = Run(7)
-  while attempt.race.ending() is none {
-    attempt.step(
-      if attempt.race.ticks < idle_ticks { :straight } else { pilot.steer(attempt.race, style) }
-    )
-  }
-
-  attempt
+  piloted(run.replayed(7, List.filled(idle_ticks, :straight)), style: style)
 }
 
 test "the faster of two finishes is kept, whichever came first, and comes back exactly" {

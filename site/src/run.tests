@@ -1,19 +1,13 @@
-import ./pilot
-
-fn piloted(seed: Seed, style: pilot.Style) -> Run {
-  var run = Run(seed)
-  while run.race.ending() is none { run.step(pilot.steer(run.race, style)) }
-  run
-}
+import ./drivings { piloted, unsteered }
 
 test "replaying a run's driving gives the same road, urn and time" {
-  run = piloted(each(1, 7, 99_999_999), :careful)
+  run = piloted(Run(each(1, 7, 99_999_999)))
   expect replayed(run.seed, run.driving).race == run.race
 }
 
 test "other driving on the same seed starts on the same tiles, and then builds another road" {
-  careful = piloted(7, :careful).race.road.tiles.map(tile => tile.color)
-  idle = replayed(7, List.filled(1000, Steer.straight)).race.road.tiles.map(tile => tile.color)
+  careful = piloted(Run(7)).race.road.tiles.map(tile => tile.color)
+  idle = unsteered(7, 1000).road.tiles.map(tile => tile.color)
   expect careful[..65] == idle[..65]
   expect careful[65..300] != idle[65..300]
 }

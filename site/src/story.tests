@@ -1,13 +1,8 @@
+import ./drivings { piloted }
 import ./pilot
 import ./race { Race }
-import ./road { Seed }
+import ./run { Run }
 import ./urn { Urn }
-
-fn driven_road(seed: Seed) -> Road {
-  var race = Race(seed)
-  while race.ending() is none { race.step(pilot.steer(race, :careful)) }
-  race.road
-}
 
 // Follows a tile's ancestors back one at a time.
 fn has_ancestor_in(road: Road, tile: Int, from: Int, to: Int) -> Bool {
@@ -16,7 +11,7 @@ fn has_ancestor_in(road: Road, tile: Int, from: Int, to: Int) -> Bool {
 }
 
 test "a stretch's legacy is the tiles that have an ancestor in it" {
-  road = driven_road(each(1, 7))
+  road = piloted(Run(each(1, 7))).race.road
   for stretch in stretches(road) {
     tiles = List
       .filled_by(1200, i => has_ancestor_in(road, i, stretch.from, stretch.to))
@@ -30,7 +25,7 @@ test "a stretch's legacy is the tiles that have an ancestor in it" {
 }
 
 test "early choices count for far more than late ones" {
-  road = driven_road(each(1..=5))
+  road = piloted(Run(each(1..=5))).race.road
   expect legacy(road, Stretch { from: 0, to: 20 }).percent >= 30
   expect legacy(road, Stretch { from: 160, to: 180 }).percent <= 5
 }

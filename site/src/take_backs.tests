@@ -1,13 +1,13 @@
 // Take-backs on the page. Times are on the race's clock.
 import json
 import test_tabs { BrowserTab, becomes_true, css, wait }
+import ./ball { Steer }
 import ./color { Color }
+import ./drivings { unsteered }
 import ./helpers {
-  count_in, gauges_for, open_countdown, open_race, open_title, race_for, wait_for_results,
-  wait_for_verdict,
+  count_in, expect_ghost_painted, gauges_for, open_countdown, open_race, open_title, race_for,
+  steer_shown, wait_for_results, wait_for_verdict,
 }
-import ./picture/camera { Camera }
-import ./race { Race }
 import ./records { Records }
 import ./run
 
@@ -15,10 +15,6 @@ with test_tabs
 
 // This finishes road 7 in 51.30 s.
 const saved_best: Str = embed "golden/road-7-best.json"
-
-fn unsteered(road: Int, ticks: Int) -> Race {
-  run.replayed(road, List.filled(ticks, :straight)).race
-}
 
 fn expect_racing(tab: BrowserTab, rows: Int, seconds: Int) {
   expect tab.texts(css(".clock > *, .count")) == ["{seconds} s", "{rows} of 240 rows"]
@@ -190,18 +186,10 @@ test "the ghost is painted where it was three seconds earlier" {
   tab.click("Start the race")
   race_for(tab, 14s)
   tab.press("b")
-
-  // The ghost whitens what's behind it, so that it has no channel as dark as each tile has.
-  tab.resize(1280, 800)
-  wait(250ms)
   best = json.decode<Records>(saved_best).best(7) else panic("it doesn't finish")
   (player, ghost) = (unsteered(7, 440), run.replayed(7, best.driving[..440]).race.ball)
-  camera = Camera(1280.0, 800.0, F64(player.ball.along) / 10_000.0, player.bends)
-  row = F64(ghost.along) / 10_000.0
-  ground = camera.point(F64(ghost.across) / 10_000.0, row)
-  expect ghost.motion == :rolling and 0 < ghost.row() - player.ball.row() < 12
-  pixel = tab.color_at(css(".scene"), ground.x, ground.y - 0.2 * camera.lane_width(row))
-  expect min(pixel.r, min(pixel.g, pixel.b)) > 120
+  expect 0 < ghost.row() - player.ball.row() < 12
+  expect_ghost_painted(tab, player, ghost)
 }
 
 test "B does nothing on the title, in a countdown, while paused or after a takeover" {
@@ -251,7 +239,7 @@ test "keys still work once the button's last click has disabled it, and R gives 
   }
 
   tab.key_down("left")
-  expect tab.count(css(".pads .held:first-child")) == 1
+  expect steer_shown(tab) == :left
   tab.press("r")
   expect_left(tab, 3)
 }
@@ -290,12 +278,12 @@ test "a tap on the button takes back once, and doesn't steer" {
 
 test "a finger on the button doesn't steer, and it works while another finger does" {
   set_time_limit(120s)
-  is_steering = each(false, true)
+  held = each(Steer.straight, :left)
   tab = open_race("/?road=36", phone: (360, 640), at: 1s)
-  if is_steering { tab.finger_down(css(".wheel"), 40.0, 500.0) }
+  if held == :left { tab.finger_down(css(".wheel"), 40.0, 500.0) }
   tab.finger_down("Take back", 20.0, 20.0, finger: 2)
-  expect tab.count(css(".pads .held:last-child")) == 0
+  expect steer_shown(tab) == held
   tab.finger_up(finger: 2)
   expect_left(tab, 2)
-  expect tab.count(css(".pads .held")) == Int(is_steering)
+  expect steer_shown(tab) == held
 }

@@ -1,10 +1,11 @@
 // The page's side of a tour's best: saving it, showing it and racing its ghost.
 import json
 import test_tabs { BrowserTab, css, wait }
-import ./ball { Ball }
 import ./drivings { Swerve, piloted_tour, quick_third_leg, rich_third_leg, second_leg, whole_tour }
-import ./helpers { open_title, reach_third_leg, swerve_in_leg, wait_for_results }
-import ./picture/camera { Camera }
+import ./helpers {
+  expect_ghost_painted, open_title, reach_third_leg, swerve_in_leg, wait_for_results,
+}
+import ./race { Race }
 import ./records { Records }
 import ./run { Run }
 import ./tour { Tour }
@@ -33,18 +34,17 @@ fn finish(tab: BrowserTab, swerve: Swerve) -> List<Text> {
   tab.texts(css(".standing"))
 }
 
-// The ball after some frames of ten ticks, of which the countdown takes 72.
-fn ball_after(attempt: Run, frames: Int) -> Ball {
-  run.replayed(attempt.seed, attempt.driving[..10 * frames - 72], setup: attempt.setup).race.ball
+// The race after some frames of ten ticks, of which the countdown takes 72.
+fn after_frames(attempt: Run, frames: Int) -> Race {
+  run.replayed(attempt.seed, attempt.driving[..10 * frames - 72], setup: attempt.setup).race
 }
 
 // Call this as a countdown begins. With no steering, it waits until the ghost should be rolling in
-// plain view, and ends paused. A ghost whitens what's behind it, so that it has no channel as dark
-// as each tile has.
+// plain view, and ends paused.
 fn expect_ghost(tab: BrowserTab, start: Run, best: Run) {
   idle = run.replayed(start.seed, List.filled(400, :straight), setup: start.setup)
   frames = List.filled_by(28, i => 20 + i).first_where(frames => {
-    (own, rival) = (ball_after(idle, frames), ball_after(best, frames))
+    (own, rival) = (after_frames(idle, frames).ball, after_frames(best, frames).ball)
     rival.motion == :rolling
       and 0 <= rival.row() - own.row() < 9
       and (rival.row() > own.row() + 2 or (rival.across - own.across).abs() > 8000)
@@ -52,14 +52,7 @@ fn expect_ghost(tab: BrowserTab, start: Run, best: Run) {
 
   wait(250ms * frames)
   tab.click("Pause")
-  tab.resize(1280, 800)
-  wait(250ms)
-  (player, ghost) = (ball_after(idle, frames), ball_after(best, frames))
-  camera = Camera(1280.0, 800.0, F64(player.along) / 10_000.0, start.race.bends)
-  row = F64(ghost.along) / 10_000.0
-  ground = camera.point(F64(ghost.across) / 10_000.0, row)
-  pixel = tab.color_at(css(".scene"), ground.x, ground.y - 0.2 * camera.lane_width(row))
-  expect min(pixel.r, min(pixel.g, pixel.b)) > 120
+  expect_ghost_painted(tab, after_frames(idle, frames), after_frames(best, frames).ball)
   tab.resize(480, 320)
 }
 

@@ -1,5 +1,5 @@
-import ./pilot
-import ./run
+import ./drivings { Swerve, piloted, unsteered }
+import ./run { Run }
 import ./urn { Bead }
 
 fn urn_with(red: Int, green: Int) -> Urn {
@@ -29,8 +29,7 @@ test "a stretch is told in plain words, however little happened in it" {
 }
 
 test "a result is set against the best time from before it" {
-  var race = Race(7)
-  while race.ending() is none { race.step(pilot.steer(race, :careful)) }
+  race = piloted(Run(7)).race
   expect standing(race, race.ticks + 50) == "A new best, by 1.25 s!"
   expect standing(race, race.ticks) == "Your best is {seconds(race.ticks)}."
   expect standing(Race(7), 2000) == "Your best is 50.00 s."
@@ -38,7 +37,7 @@ test "a result is set against the best time from before it" {
 }
 
 // With no steering, this takes 2273 ticks.
-fn finish_on_road_36() -> Race { run.replayed(36, List.filled(2273, :straight)).race }
+fn finish_on_road_36() -> Race { unsteered(36, 2273) }
 
 test "going from 56.85 s to 56.82 s is a gain of 0.03 s" {
   race = finish_on_road_36()
@@ -52,7 +51,7 @@ fn figure_in(text: Str) -> Int {
 }
 
 test "a new best's margin is the old time less the new, as they're shown" {
-  race = each(finish_on_road_36(), run.replayed(60, List.filled(2240, :straight)).race)
+  race = each(finish_on_road_36(), unsteered(60, 2240))
   time = figure_in(headline(race, :finished))
   for best in race.ticks + 1..=2400 {
     expect time + figure_in(standing(race, best)) == figure_in(seconds(best))

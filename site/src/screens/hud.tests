@@ -1,9 +1,10 @@
 import test_tabs { BrowserTab, css, role, wait }
 import ../color { Color }
+import ../drivings { Swerve, unsteered }
 import ../helpers {
-  color_shown, drive_until, gauges_for, open_countdown, open_race, open_title, race_for,
+  color_shown, drive_until, gauges_for, look_closely, open_countdown, open_race, open_title,
+  race_for,
 }
-import ../picture/camera { Camera }
 import ../race { Race }
 
 with test_tabs
@@ -49,11 +50,9 @@ test "the gauges, the clock and the painted urn and tiles follow the race" {
   wait(3s)
   expect tab.texts(role(:timer)) == ["52 s"] and tab.texts(css(".gauge")) == gauges_for(model)
 
-  tab.resize(1280, 800)
-  wait(100ms)
+  camera = look_closely(tab, model)
   expect_bars(tab, model)
   expect_beads(tab, model)
-  camera = Camera(1280.0, 800.0, F64(model.ball.along) / 10_000.0, model.bends)
   for row in model.ball.row() + 3..model.ball.row() + 10 {
     for lane in 0..5 {
       point = camera.point(F64(lane) + 0.16, F64(row) + 0.55)
@@ -75,10 +74,8 @@ test "a touched tile is still painted in its own color, and only it has an outli
     race => race.ball.motion is :hopping(from) and race.ball.along / 10_000 == from / 10_000 + 1,
   )
   tab.click("Pause")
-  tab.resize(1280, 800)
-  wait(100ms)
 
-  camera = Camera(1280.0, 800.0, F64(model.ball.along) / 10_000.0, model.bends)
+  camera = look_closely(tab, model)
   row = model.ball.row() - 1
   tiles = model.road.tiles[row * 5..row * 5 + 5]
   expect tiles.any(tile => tile.is_touched) and not tiles.all(tile => tile.is_touched)
@@ -115,8 +112,7 @@ test "a leg's countdown names its prize and time, and its prizes don't add to it
   expect tab.texts(css(".prize b")) == ["Green prize +0.00 s"]
 
   race_for(tab, 10s)
-  var model = Race(1779)
-  for _ in 0..400 { model.step(:straight) }
+  model = unsteered(1779, 400)
   tenths = 2 * (model.road.urn.count(:green) - 3)
   expect tenths > 10 and tab.texts(css(".gauge")) == gauges_for(model)
   expect tab.texts(css(".prize b")) == ["Green prize +{tenths / 10}.{tenths % 10}0 s"]

@@ -1,6 +1,6 @@
 import test_tabs { css, open_tab, role, wait }
+import ../drivings { unsteered }
 import ../helpers { gauges_for, open_title, race_for }
-import ../race { Race }
 
 with test_tabs
 
@@ -20,9 +20,7 @@ test "a typed road goes in the address, and it's the one that's raced" {
   tab.press("enter")
   race_for(tab, 4s)
 
-  var model = Race(4242)
-  for _ in 0..160 { model.step(:straight) }
-  expect tab.texts(css(".gauge")) == gauges_for(model)
+  expect tab.texts(css(".gauge")) == gauges_for(unsteered(4242, 160))
   tab.reload()
   expect tab.value("Road") == "4242"
 }
