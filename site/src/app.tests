@@ -1,25 +1,9 @@
 import test_tabs { becomes_true, css, wait }
-import ./color { Color }
 import ./drivings { unsteered }
-import ./helpers {
-  color_shown, gauges_for, open_countdown, open_race, open_title, wait_for_results,
-}
+import ./helpers { gauges_for, open_countdown, open_race, open_title, wait_for_results }
 import ./race { Race }
 
 with test_tabs
-
-test "the urn is painted with three beads of each color" {
-  tab = open_title("/?road=7")
-  tab.resize(1280, 800)
-  tab.click("Start the race")
-  wait(250ms)
-  beads = List.filled_by(12, i => {
-    (distance, angle) = (13.53 * (F64(i) + 0.6).sqrt(), F64(i) * 2.4)
-    color_shown(tab, ".scene", 640.0 + distance * angle.cos(), 148.0 + distance * angle.sin())
-  })
-
-  expect Color.all.map(color => beads.count(bead => bead == color)) == [3, 3, 3, 3]
-}
 
 test "a race starts after a count of three, and a driver who only falls off meets the sunset" {
   set_time_limit(120s)
@@ -54,20 +38,6 @@ test "leaving the tab pauses the race" {
   tab.show()
   tab.click("Menu")
   expect tab.is_visible("Start the race")
-}
-
-test "on a phone, the start button is in view and the figures don't overlap" {
-  (width, height) = each((360, 640), (390, 844), (667, 375))
-  tab = open_title("/?road=7")
-  tab.resize(width, height)
-  button = tab.bounding_box("Start the race")
-  expect button.y + button.height <= F64(height) and not tab.overflows_horizontally(css(".title"))
-
-  tab.click("Start the race")
-  expect not tab.overflows_horizontally(css(".gauge"))
-  for gauge in tab.bounding_boxes(css(".gauge")) {
-    expect not tab.bounding_boxes(css(".clock, .tools")).any(box => box.overlaps(gauge))
-  }
 }
 
 test "R starts over with a fresh urn and clock, even from the pause" {

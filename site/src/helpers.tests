@@ -148,6 +148,26 @@ pub fn look_closely(tab: BrowserTab, race: Race) -> Camera {
   Camera(1280.0, 800.0, F64(race.ball.along) / 10_000.0, race.bends)
 }
 
+// Each bead should be painted in the urn's place on the page, which is 2.7 of its radii high. They
+// lie on a sunflower's spiral, which fills up to 0.88 of the radius, and turns as the ball goes on.
+// These numbers are picture/jar's, written again so that a slip there can't change both.
+pub fn expect_beads_painted(tab: BrowserTab, model: Race) {
+  place = tab.bounding_box(css(".urn"))
+  radius = place.height / 2.7
+  golden_angle = 2.399963
+  turn = 0.06 * F64(model.ball.along) / 10_000.0
+
+  // The spiral has room for 14 beads more, and its first is 0.6 of a bead out from the middle.
+  room = F64(model.road.urn.beads.size) + 14.0
+  for i, bead in model.road.urn.beads {
+    distance = 0.88 * radius * ((F64(i) + 0.6) / room).sqrt()
+    angle = F64(i) * golden_angle + turn
+    x = place.x + place.width / 2.0 + distance * angle.cos()
+    y = place.y + place.height / 2.0 + distance * angle.sin()
+    expect color_shown(tab, ".scene", x, y) == bead.color
+  }
+}
+
 // A ghost whitens what's behind it, so that it has no channel as dark as each tile has.
 pub fn expect_ghost_painted(tab: BrowserTab, player: Race, ghost: Ball) {
   expect ghost.motion == :rolling

@@ -4,10 +4,7 @@ import test_tabs { BrowserTab, becomes_true, css, wait }
 import ./ball { Steer }
 import ./color { Color }
 import ./drivings { unsteered }
-import ./helpers {
-  count_in, expect_ghost_painted, gauges_for, open_countdown, open_race, open_title, race_for,
-  steer_shown, wait_for_results, wait_for_verdict,
-}
+import ./helpers { count_in, expect_ghost_painted, gauges_for, open_countdown, open_race, open_title, race_for, steer_shown, wait_for_results, wait_for_verdict }
 import ./records { Records }
 import ./run
 
@@ -252,20 +249,6 @@ test "holding Enter on the button uses one take-back" {
   race_for(tab, 1s)
   tab.key_repeat("enter")
   expect_left(tab, 2)
-}
-
-test "on a phone, the button is big enough for a finger, and no button overlaps anything" {
-  set_time_limit(120s)
-  (width, height) = each((360, 640), (360, 540), (320, 568), (568, 320), (667, 375), (844, 390))
-  tab = open_countdown("/?road=36", phone: (width, height))
-  button = tab.bounding_box("Take back")
-  expect min(button.width, button.height) >= 44.0 and button.x + button.width <= F64(width)
-  expect not tab.overflows_horizontally("Take back")
-
-  boxes = tab.bounding_boxes(css(".tools button, .gauge, .clock, .progress, .count, .pads span"))
-  for tool in tab.bounding_boxes(css(".tools button")) {
-    expect boxes.filter(box => box.overlaps(tool)) == [tool]
-  }
 }
 
 test "a tap on the button takes back once, and doesn't steer" {

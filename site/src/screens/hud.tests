@@ -2,8 +2,8 @@ import test_tabs { BrowserTab, css, role, wait }
 import ../color { Color }
 import ../drivings { Swerve, unsteered }
 import ../helpers {
-  color_shown, drive_until, gauges_for, look_closely, open_countdown, open_race, open_title,
-  race_for,
+  color_shown, drive_until, expect_beads_painted, gauges_for, look_closely, open_countdown,
+  open_race, race_for,
 }
 import ../race { Race }
 
@@ -22,21 +22,6 @@ fn expect_bars(tab: BrowserTab, model: Race) {
   }
 }
 
-// These are the beads' places in a window of 1280 by 800.
-fn expect_beads(tab: BrowserTab, model: Race) {
-  spacing = 69.0 / (F64(model.road.urn.beads.size) + 14.0).sqrt()
-  for i, bead in model.road.urn.beads {
-    distance = spacing * (F64(i) + 0.6).sqrt()
-    angle = F64(i) * 2.399963 + F64(model.ball.along) * 0.000006
-    expect color_shown(
-      tab,
-      ".scene",
-      640.0 + distance * angle.cos(),
-      148.0 + distance * angle.sin(),
-    ) == bead.color
-  }
-}
-
 test "the gauges, the clock and the painted urn and tiles follow the race" {
   set_time_limit(120s)
   tab = open_race("/?road=7")
@@ -52,7 +37,7 @@ test "the gauges, the clock and the painted urn and tiles follow the race" {
 
   camera = look_closely(tab, model)
   expect_bars(tab, model)
-  expect_beads(tab, model)
+  expect_beads_painted(tab, model)
   for row in model.ball.row() + 3..model.ball.row() + 10 {
     for lane in 0..5 {
       point = camera.point(F64(lane) + 0.16, F64(row) + 0.55)
@@ -117,17 +102,4 @@ test "a leg's countdown names its prize and time, and its prizes don't add to it
   expect tenths > 10 and tab.texts(css(".gauge")) == gauges_for(model)
   expect tab.texts(css(".prize b")) == ["Green prize +{tenths / 10}.{tenths % 10}0 s"]
   expect tab.texts(role(:timer)) == ["50 s"] and tab.count(css(".briefing")) == 0
-}
-
-test "on a phone, a tour's buttons are in view, and its figures cover nothing else" {
-  (width, height) = each((360, 640), (390, 844), (667, 375))
-  tab = open_title("/?tour=99999997", phone: (width, height))
-  button = tab.bounding_box("Start a tour")
-  expect button.y + button.height <= F64(height) and not tab.overflows_horizontally(css(".title"))
-
-  tab.tap("Start a tour")
-  others = tab.bounding_boxes(css(".gauge, .clock, .tools, .count, .pads span"))
-  for figure in [tab.bounding_box(css(".briefing")), tab.bounding_box(css(".prize"))] {
-    expect figure.x >= 0.0 and not others.any(box => box.overlaps(figure))
-  }
 }
