@@ -54,6 +54,23 @@ test "a key that's let go during a pause doesn't go on steering" {
   expect_steering(tab, edit model, :straight, 10)
 }
 
+test "hiding the tab lets go of a key that the page never hears go up" {
+  set_time_limit(180s)
+  tab = open_race("/?road=36", at: 20s)
+  tab.key_down("left")
+  expect steer_shown(tab) == :left
+  tab.hide()
+  wait(5s)
+  tab.show()
+  expect tab.texts(css(".clock > *, .pause h2")) == ["40 s", "80 of 240 rows", "Paused"]
+
+  tab.click("Resume")
+  expect tab.count(css(".pads span")) == 2 and steer_shown(tab) == :straight
+  wait_for_results(tab)
+  expect tab.texts(css(".results h1")) == ["Finished in 56.82 s"]
+  expect tab.is_visible("Road 36. Your first finish here. Next time, you race its ghost.")
+}
+
 test "a finger that's lifted only at the results doesn't steer the next race" {
   set_time_limit(180s)
   tab = open_countdown("/?road=7")

@@ -109,6 +109,28 @@ test "a failed save is no longer told once it has been made good" {
   expect not tab.is_visible(not_saved)
 }
 
+// The screen is upright, since on a wide one the message lies over the title's Mute.
+test "two failed saves are told in one message, which stays until both have been made good" {
+  set_time_limit(180s)
+  tab = open_title("/?road=36", phone: (360, 640))
+  tab.set_storage_full(true)
+  tab.tap("Mute")
+  tab.tap("Start the race")
+  wait_for_results(tab)
+  expect tab.count(css(".toast")) == 1 and tab.is_visible(not_saved)
+
+  tab.tap("Menu")
+  tab.set_storage_full(false)
+  tab.tap("Mute")
+  expect tab.attribute("Mute", "aria-pressed") == "false" and tab.is_visible(not_saved)
+
+  tab.tap("Start the race")
+  wait_for_results(tab)
+  expect not tab.is_visible(not_saved) and tab.is_visible("Road 36. Your best is 56.82 s.")
+  tab.reload()
+  expect tab.is_visible("Your best here is 56.82 s. Its ghost will race you.")
+}
+
 test "in a race, a press on anything but a button steers" {
   set_time_limit(180s)
   (width, height, address) =

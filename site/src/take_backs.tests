@@ -4,7 +4,10 @@ import test_tabs { BrowserTab, becomes_true, css, wait }
 import ./ball { Steer }
 import ./color { Color }
 import ./drivings { unsteered }
-import ./helpers { count_in, expect_ghost_painted, gauges_for, open_countdown, open_race, open_title, race_for, steer_shown, wait_for_results, wait_for_verdict }
+import ./helpers {
+  count_in, expect_ghost_painted, gauges_for, open_countdown, open_race, open_title, race_for,
+  steer_shown, wait_for_results, wait_for_verdict,
+}
 import ./records { Records }
 import ./run
 
@@ -106,6 +109,27 @@ test "a take-back puts a falling ball back on the road" {
   tab.press("b")
   expect_countdown(tab, 25, 53)
   expect not tab.is_visible("Off the edge!")
+}
+
+test "a swerve that's taken back can still lose the race, since its beads stay" {
+  set_time_limit(180s)
+  tab = open_countdown("/?road=170")
+  wait_for_results(tab)
+  expect tab.texts(css(".results h1")) == ["Finished in 58.82 s"]
+
+  tab.click("Race again")
+  race_for(tab, 8s)
+  tab.key_down("right")
+  wait(2s)
+  tab.key_up("right")
+  tab.press("b")
+  wait_for_results(tab)
+  expect tab.texts(css("hgroup > *, .results .hint")) == [
+    "Practice, with 1 take-back",
+    "Red took over",
+    "It had 43 of the 85 beads after 79 of 240 rows. Swerve off it sooner.",
+    "Road 170. Your best is still 58.82 s.",
+  ]
 }
 
 test "the chart's line doesn't go through a swerve that was taken back" {

@@ -49,6 +49,18 @@ test "a finger that slides off Take back or Pause, or onto Take back, does nothi
   expect tab.texts(css(".take-back small, .count, .pause h2")) == ["3 left"]
 }
 
+test "a finger may wobble 8 pixels over a button's edge, but not 9" {
+  (pixels, is_tap) = each((9.0, false), (8.0, true))
+  tab = open_race("/?road=36", phone: (360, 640), at: 3s)
+  y = tab.bounding_box("Pause").height - 2.0
+  tab.finger_down("Pause", 20.0, y)
+  tab.finger_move("Pause", 20.0, y + pixels)
+  tab.finger_up()
+  wait(1s)
+  expect tab.is_visible("Paused") == is_tap
+  expect tab.texts(css(".clock b")) == [if is_tap { "57 s" } else { "56 s" }]
+}
+
 table Gesture  | is_tap: Bool {
   tap          | true
   long_press   | true

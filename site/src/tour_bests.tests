@@ -83,6 +83,23 @@ test "a tour's best lasts, is only replaced by a higher score, and leaves roads'
   expect_ghost(tab, Run(7), json.decode<Records>(road_best).best(7) else panic("it doesn't finish"))
 }
 
+test "a tour's best stays when the leg that set it is raced again and lost" {
+  set_time_limit(400s)
+  tab = open_title("/?tour=1779")
+  reach_third_leg(tab)
+  _ = finish(tab, quick_third_leg)
+  expect tab.texts(css(".results h1")) == ["You scored 10.80 s"] and tab.is_visible(css(".legs"))
+
+  tab.click("Race this leg again")
+  tab.key_down("left")
+  wait_for_results(tab)
+  expect tab.texts(css(".results h1, .standing"))
+    == ["The sun went down", "Your best score is 10.80 s."]
+  expect tab.has_text(css("hgroup"), "You covered 67 of 240 rows.") and tab.count(css(".legs")) == 0
+  tab.reload()
+  expect tab.texts(css(".start .hint")) == ["Your best score on tour 1779 is 10.80 s."]
+}
+
 test "a single race is no tour's best, and the title tells the two apart" {
   set_time_limit(180s)
   tour = piloted_tour(36)

@@ -115,6 +115,31 @@ fn results_on_phone(width: Int, height: Int) -> BrowserTab {
 
 fn chosen_rows(tab: BrowserTab) -> Text { tab.name_of(css(".stretches [aria-pressed=true]")) }
 
+fn expect_chosen(tab: BrowserTab, rows: Str, tiles: Int, percent: Int) {
+  expect chosen_rows(tab) == "Follow rows {rows}"
+  expect tab.texts(css(".story b"))
+    == ["That snowballed into {tiles} tiles, or {percent}% of the road."]
+}
+
+test "the mouse chooses rows without a press, and they stay chosen until the next race" {
+  set_time_limit(180s)
+  tab = open_countdown("/?road=36")
+  wait_for_results(tab)
+  tab.resize(1280, 800)
+  map = tab.bounding_box(css(".map"))
+  tab.point_at(css(".map"), 0.45 * map.width, map.height / 2.0)
+  expect_chosen(tab, "101–120", 88, 7)
+  tab.point_at(css(".results"), 5.0, 5.0)
+  expect_chosen(tab, "101–120", 88, 7)
+  tab.resize(360, 640)
+  wait(250ms)
+  expect_chosen(tab, "101–120", 88, 7)
+
+  tab.press("r")
+  wait_for_results(tab)
+  expect_chosen(tab, "1–20", 578, 48)
+}
+
 // Puts a finger on the lowest part of a picture, this far across it, and slides it by each move.
 // Returns the rows that were chosen after each move, and after it lifted.
 fn slide(tab: BrowserTab, picture: Str, across: F64, moves: [(F64, F64)]) -> ignorable List<Text> {

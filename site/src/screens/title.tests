@@ -1,6 +1,6 @@
 import test_tabs { css, open_tab, role, wait }
 import ../drivings { unsteered }
-import ../helpers { gauges_for, open_title, race_for }
+import ../helpers { gauges_for, open_countdown, open_title, race_for, wait_for_results }
 
 with test_tabs
 
@@ -63,4 +63,25 @@ test "the same number starts a tour or a single race, and the address says which
   tab.reload()
   tab.click("Start the race")
   expect tab.address() == "/?road=7" and tab.count(css(".briefing, .prize")) == 0
+}
+
+// The tests' clock starts on 1 March 2027.
+test "the road of the day leaves the address bare, until a tour has been chosen" {
+  set_time_limit(180s)
+  tab = open_countdown("/")
+  wait_for_results(tab)
+  expect tab.texts(css(".results h1")) == ["The sun went down"]
+  expect tab.has_text(css("hgroup"), "You covered 181 of 240 rows.") and tab.address() == "/"
+  tab.click("Copy a link to it")
+  expect (tab.copied() else "").ends_with("/?road=20270301")
+
+  tab.click("Menu")
+  expect tab.address() == "/"
+  tab.click("Start a tour")
+  expect tab.address() == "/?tour=20270301"
+
+  tab.click("Pause")
+  tab.click("Menu")
+  tab.click("Start the race")
+  expect tab.address() == "/?road=20270301" and tab.is_visible("Take back")
 }
