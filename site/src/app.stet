@@ -1,9 +1,9 @@
 // The page: the scene, whichever screen is over it, and the keys and touches that reach them.
 import site
 import widgets/toasts
+import ./bests
 import ./controls
 import ./game
-import ./ghost
 import ./keyboard
 import ./picture/scene { Scene }
 import ./screens/hud
@@ -15,16 +15,10 @@ import ./sound
 const config = site.Config { base: "./" }
 
 // Bests are saved in one file, and a new one only comes from `race_on`, where the player steers.
-claim never uses Storage.set except [
-  ghost.note,
-  ghost.restore_finish,
-  ghost.note_leg,
-  ghost.restore_tour,
-  sound.toggle,
-]
+claim never uses Storage.set except [bests.note_race, bests.note_leg, bests.restore, sound.toggle]
 
-claim never uses ghost.note except [game.race_on]
-claim never uses ghost.note_leg except [game.race_on]
+claim never uses bests.note_race except [game.race_on]
+claim never uses bests.note_leg except [game.race_on]
 
 // A key that's let go in another window is never reported, so leaving lets go of them all.
 task pause_on_leaving {

@@ -1,6 +1,7 @@
 // The race that's on the screen, and the stages before and after it.
 import router
 import ./ball { Ball, Steer, ticks_per_second, tile_size }
+import ./bests
 import ./controls
 import ./ghost
 import ./picture/jar { Toss }
@@ -117,7 +118,7 @@ pub fn go_on() {
 // Starts the race or the leg that's on the screen, or starts it again.
 pub fn start() {
   reset()
-  if @leg is some(leg) { ghost.summon_for_leg(@seed, leg) } else { ghost.summon(@seed) }
+  ghost.summon(if @leg is some(leg) { bests.on_leg(@seed, leg) } else { bests.on_road(@seed) })
   count_down()
 }
 
@@ -196,7 +197,7 @@ fn race_on() {
   if @run.race.ball.motion == :falling(0) { sound.fall() }
   ending = @run.race.ending() else return
   sound.ending(ending)
-  if @tour is some(tour) { ghost.note_leg(tour, @run) } else { ghost.note(@run) }
+  if @tour is some(tour) { bests.note_leg(tour, @run) } else { bests.note_race(@run) }
   @phase = :ending(ending_ticks)
 }
 

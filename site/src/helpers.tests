@@ -1,4 +1,5 @@
 // The steps and readings that the page's tests share.
+import json
 import test_tabs { BrowserTab, becomes_true, css, open_blank_tab, wait }
 import ./ball { Ball, Steer }
 import ./color { Color }
@@ -6,6 +7,8 @@ import ./drivings { Swerve, second_leg }
 import ./picture/camera { Camera }
 import ./pilot
 import ./race { Race }
+import ./records { Records }
+import ./run { Run }
 
 // Painting takes most of a test's time, so tests use a small window, and the fewest frames a second
 // at which a race keeps its pace. Each frame is then ten ticks.
@@ -88,6 +91,13 @@ pub fn reach_third_leg(tab: BrowserTab) {
   swerve_in_leg(tab, second_leg)
   wait_for_results(tab)
   tab.click("Go on to leg 3")
+}
+
+// What the browser would hold as "best-runs", with this as the only best.
+pub fn saved_run(attempt: Run) -> Text {
+  var records = Records {}
+  records.note(attempt)
+  json.encode(records)
 }
 
 // The color of bead or tile that a canvas shows at this point, if it shows one.

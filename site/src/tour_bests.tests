@@ -17,7 +17,7 @@ with test_tabs
 // A best on road 7, as the first version saved it.
 const road_best: Str = embed "golden/road-7-best.json"
 
-fn saved_text(tour: Tour) -> Text {
+fn saved_tour(tour: Tour) -> Text {
   var records = TourRecords {}
   records.note(tour)
   json.encode(records)
@@ -104,11 +104,11 @@ test "a single race is no tour's best, and the title tells the two apart" {
   set_time_limit(180s)
   tour = piloted_tour(36)
   tab = open_title("/?tour=36")
-  tab.store(:local, "best-tours", saved_text(tour))
+  tab.store(:local, "best-tours", saved_tour(tour))
   tab.click("Start the race")
   wait_for_results(tab)
   expect tab.is_visible("Road 36. Your first finish here. Next time, you race its ghost.")
-  expect tab.stored(:local, "best-tours") == saved_text(tour)
+  expect tab.stored(:local, "best-tours") == saved_tour(tour)
 
   tab.visit("/?tour=36")
   expect tab.texts(css(".start .hint")) == [
@@ -122,7 +122,7 @@ test "the best's ghost races in each leg, with the urn and clock that it had" {
   (best, own) = (piloted_tour(1779), whole_tour(quick_third_leg))
   expect best.finishes[1].setup.remembered != own.finishes[1].setup.remembered
   tab = open_title("/?tour=1779")
-  tab.store(:local, "best-tours", saved_text(best))
+  tab.store(:local, "best-tours", saved_tour(best))
   tab.click("Start a tour")
   for i, leg in own.finishes {
     expect_ghost(tab, leg, best.finishes[i])
@@ -144,15 +144,15 @@ test "tabs that finish at the same moment keep the higher score, and each other'
   reach_third_leg(tab)
 
   // A tab that the browser has frozen doesn't even hear of a change.
-  tab.store(:local, "best-tours", saved_text(quick), is_heard: false)
+  tab.store(:local, "best-tours", saved_tour(quick), is_heard: false)
   expect finish(tab, rich_third_leg) == ["A new best, by 0.45 s!"]
-  tab.store(:local, "best-tours", saved_text(other))
+  tab.store(:local, "best-tours", saved_tour(other))
   wait(1s)
   expect kept(tab)?.best(7) == other and kept(tab)?.best(1779) == rich
 
   tab.press("r")
   _ = finish(tab, quick_third_leg)
-  tab.store(:local, "best-tours", saved_text(rich))
+  tab.store(:local, "best-tours", saved_tour(rich))
   wait(1s)
   expect kept(tab)?.best(1779) == rich
 

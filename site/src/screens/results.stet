@@ -2,8 +2,8 @@
 import browser
 import icons { Icon }
 import widgets/toasts
+import ../bests
 import ../game
-import ../ghost
 import ../race { Ending }
 import ../tour { Leg }
 import ../wording
@@ -33,7 +33,7 @@ pub view Results(ending: Ending) {
       <footer class="row">
         <p class="hint">
           if game.tour is none {
-            "Road {game.seed}. {wording.standing(game.run.race, ghost.ticks_to_beat)}"
+            "Road {game.seed}. {wording.standing(game.run.race, bests.ticks_to_beat)}"
           } else {
             "Tour {game.seed}"
           }
@@ -75,7 +75,7 @@ view LegResult(leg: Leg, ending: Ending) {
         <h1>{wording.headline(game.run.race, ending)}</h1>
         <p>{wording.summary(game.run.race, ending)}</p>
       }
-      <p class="standing">{wording.tour_standing(@after?.score(), ghost.score_to_beat)}</p>
+      <p class="standing">{wording.tour_standing(@after?.score(), bests.score_to_beat)}</p>
     </hgroup>
     <div class="row">
       if @next_leg is some(next) {

@@ -1,8 +1,8 @@
 // The first screen, which explains the game beside a race that the computer drives.
 import icons { Icon }
+import ../bests
 import ../color { Color }
 import ../game
-import ../ghost
 import ../race { seconds_allowed, seconds_taken_back }
 import ../seeds
 import ../tour { Leg }
@@ -58,8 +58,8 @@ view StartForm() {
   live is_valid = seeds.parse(@typed) is not none
   live is_tour = game.tour is not none
   live noun = if @is_tour { "tour" } else { "road" }
-  live best_ticks = ghost.best_ticks(game.seed)
-  live best_score = ghost.best_score(game.seed)
+  live best_ticks = bests.road_ticks(game.seed)
+  live best_score = bests.tour_score(game.seed)
 
   fn type_number(text: Str) {
     @typed = text
