@@ -1,10 +1,11 @@
 // The player's bests on roads and on tours, as they're saved in the browser.
 import storage
+import ./choice { Choice }
 import ./messages { Save }
 import ./records { Records }
 import ./road { Seed }
 import ./run { Run }
-import ./tour { Leg, Tour }
+import ./tour { Tour }
 import ./tour_records { TourRecords }
 
 // A finished race or a complete tour, which is kept if it's a best.
@@ -30,14 +31,15 @@ pub var ticks_to_beat: Int? = none
 // The same for the best score on this tour, as the latest leg ended.
 pub var score_to_beat: Int? = none
 
-pub fn on_road(seed: Seed) -> Run? { @roads.value.best(seed) }
-
-// This leg of the best tour.
-pub fn on_leg(number: Seed, leg: Leg) -> Run? {
-  @tours.value.best(number).map(best => best.finishes[Int(leg)])
+// The run for a ghost to drive: the road's best, or this leg of the tour's best.
+pub fn rival_in(choice: Choice) -> Run? {
+  match choice {
+    :road(seed) => @roads.value.best(seed)
+    :tour(tour) => (try @tours.value.best(tour.number)).finishes[tour.finishes.size]
+  }
 }
 
-pub fn road_ticks(seed: Seed) -> Int? { Int((try on_road(seed)).race.ticks) }
+pub fn road_ticks(seed: Seed) -> Int? { Int((try @roads.value.best(seed)).race.ticks) }
 
 pub fn tour_score(number: Seed) -> Int? { @tours.value.best_score(number) }
 

@@ -1,7 +1,8 @@
 // The race that's on the screen, and the stages before and after it.
-import router
+import ./address
 import ./ball { Ball, Steer, ticks_per_second, tile_size }
 import ./bests
+import ./choice { Choice }
 import ./controls
 import ./ghost
 import ./picture/jar { Toss }
@@ -33,21 +34,15 @@ pub type Phase =
 
 pub var phase = Phase.title
 
-// The tour that's chosen, as it stood before the leg on the screen. It's none for a single race.
-pub var tour: Tour? = number_in_address("tour").map(number => Tour(number))
-pub live leg = @tour?.leg()
-
-// The number of the road or the tour that's chosen.
-pub var seed: Seed = @tour?.number else number_in_address("road") else seeds.of_the_day(Clock.now())
-pub var run = Run(@seed)
+pub var choice: Choice = address.read_choice() else :road(seeds.of_the_day(Clock.now()))
+pub var run = @choice.next_run()
 pub var tosses: List<Toss> = []
 
 // The road that's raced is the one that was chosen, or its tour's next leg with what that has
 // earned.
-tested claim match @tour {
-  none => @run.seed == @seed and @run.setup == Setup {}
-  some(chosen) => chosen.number == @seed
-    and @run.seed == chosen.leg()?.road(@seed)
+tested claim match @choice {
+  :road(seed) => @run.seed == seed and @run.setup == Setup {}
+  :tour(chosen) => @run.seed == chosen.leg()?.road(chosen.number)
     and @run.setup == chosen.setup()
     and not @run.race.is_practice()
 }
@@ -73,52 +68,41 @@ pub live count: Int? = if @phase is :countdown(ticks) {
   none
 }
 
-fn number_in_address(name: Str) -> Seed? { seeds.parse(try router.query(name)) }
-
-// The address names the road or the tour, so that a reload or a bookmark comes back to it.
-pub fn choose_road(number: Seed) {
-  @seed = number
-  @tour = none
-  router.replace("?road={number}")
-  reset()
-}
-
-pub fn choose_tour(number: Seed) {
-  @seed = number
-  @tour = Tour(number)
-  router.replace("?tour={number}")
+// Only this writes the address, so starting the road of the day leaves it bare.
+pub fn choose(chosen: Choice) {
+  @choice = chosen
+  address.show(chosen)
   reset()
 }
 
 pub fn start_single_race() {
-  if @tour is not none { choose_road(@seed) }
+  choose(:road(@choice.number()))
   start()
 }
 
 pub fn start_tour() {
-  choose_tour(@seed)
+  choose(:tour(Tour(@choice.number())))
   start()
 }
 
 pub fn start_new_road() {
-  choose_road(seeds.another(@seed))
+  choose(:road(seeds.another(@choice.number())))
   start()
 }
 
-// The tour with the leg on the screen behind it, once that has been finished.
-pub fn tour_after_leg() -> Tour? { @tour?.after(@run) }
-
+// Goes on to the tour's next leg, if the one on the screen has been finished.
 pub fn go_on() {
-  next = tour_after_leg() else return
+  :tour(tour) = @choice else return
+  next = tour.after(@run) else return
   if next.leg() is none { return }
-  @tour = next
+  @choice = :tour(next)
   start()
 }
 
 // Starts the race or the leg that's on the screen, or starts it again.
 pub fn start() {
   reset()
-  ghost.summon(if @leg is some(leg) { bests.on_leg(@seed, leg) } else { bests.on_road(@seed) })
+  ghost.summon(bests.rival_in(@choice))
   count_down()
 }
 
@@ -127,7 +111,7 @@ pub fn pause() {
 }
 
 pub fn take_back() {
-  if @phase != :racing or @tour is not none or not @run.race.can_take_back() { return }
+  if @phase != :racing or @choice is :tour(_) or not @run.race.can_take_back() { return }
   @run.take_back()
   ghost.rewind(to: @run.race.ticks)
   count_down()
@@ -141,14 +125,15 @@ pub fn count_down() {
 }
 
 pub fn show_title() {
-  if @tour is not none { @tour = Tour(@seed) }
+  // An unfinished tour ends here.
+  @choice = @choice.with_number(@choice.number())
   reset()
   ghost.dismiss()
   @phase = :title
 }
 
 fn reset() {
-  @run = @tour?.next_run() else Run(@seed)
+  @run = @choice.next_run()
   @ball_before = @run.race.ball
   @tosses = []
 }
@@ -197,7 +182,11 @@ fn race_on() {
   if @run.race.ball.motion == :falling(0) { sound.fall() }
   ending = @run.race.ending() else return
   sound.ending(ending)
-  if @tour is some(tour) { bests.note_leg(tour, @run) } else { bests.note_race(@run) }
+  match @choice {
+    :road(_) => bests.note_race(@run)
+    :tour(tour) => bests.note_leg(tour, @run)
+  }
+
   @phase = :ending(ending_ticks)
 }
 

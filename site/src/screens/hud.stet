@@ -54,7 +54,7 @@ pub view Dashboard() {
       <span class.held={controls.steer == :right}><Icon name={icons.chevron_right}/></span>
     </div>
   }
-  if game.leg is some(leg) {
+  if game.choice is :tour(tour) and tour.leg() is some(leg) {
     <Prize leg={leg}/>
     if game.count is not none { <Briefing leg={leg}/> }
   }
@@ -102,7 +102,7 @@ pub view Tools() {
       <Icon name={if sound.is_muted { icons.volume_x } else { icons.volume_2 }}/>
     </button>
     if game.is_under_way {
-      if game.tour is none { <TakeBack/> }
+      if game.choice is :road(_) { <TakeBack/> }
       <button class="ghost icon" aria-label="Pause" on.click={game.pause()}>
         <Icon name={icons.pause}/>
       </button>

@@ -13,7 +13,7 @@ pub view Pause() {
     <div class="stack">
       <h2>"Paused"</h2>
       <button class="primary" autofocus on.click={game.count_down()}>"Resume"</button>
-      if game.tour is none {
+      if game.choice is :road(_) {
         <button on.click={game.start()}>"Start over"</button>
       } else {
         <button on.click={game.start()}>"Race this leg again"</button>

@@ -1,19 +1,18 @@
 // The closing screen.
-import browser
 import icons { Icon }
 import widgets/toasts
+import ../address
 import ../bests
 import ../game
 import ../race { Ending }
-import ../tour { Leg }
+import ../tour { Leg, Tour }
 import ../wording
 import ./chart { Chart }
 import ./finale { Finale }
 import ./handover { Handover }
 
 fn copy_link() {
-  name = if game.tour is none { "road" } else { "tour" }
-  link = "{window.location.origin}{window.location.pathname}?{name}={game.seed}"
+  link = address.link_to(game.choice)
   if await Clipboard.write(link) {
     toasts.show("Copied. It starts from the same tiles and bends.", kind: :success)
   } else {
@@ -24,18 +23,17 @@ fn copy_link() {
 pub view Results(ending: Ending) {
   <section class="results">
     <div class="sheet">
-      if game.leg is some(leg) {
-        <LegResult leg={leg} ending={ending}/>
+      if game.choice is :tour(tour) and tour.leg() is some(leg) {
+        <LegResult tour={tour} leg={leg} ending={ending}/>
       } else {
         <RaceResult ending={ending}/>
       }
       <Chart/>
       <footer class="row">
         <p class="hint">
-          if game.tour is none {
-            "Road {game.seed}. {wording.standing(game.run.race, bests.ticks_to_beat)}"
-          } else {
-            "Tour {game.seed}"
+          match game.choice {
+            :road(seed) => "Road {seed}. {wording.standing(game.run.race, bests.ticks_to_beat)}"
+            :tour(tour) => "Tour {tour.number}"
           }
         </p>
         <button class="ghost" on.click={await copy_link()}>
@@ -61,14 +59,15 @@ view RaceResult(ending: Ending) {
   </header>
 }
 
-view LegResult(leg: Leg, ending: Ending) {
-  live after = game.tour_after_leg()
+// `tour` is as it stood before `leg`.
+view LegResult(tour: Tour, leg: Leg, ending: Ending) {
+  live after = tour.after(game.run)
   live next_leg = @after?.leg()
 
   <header>
     <hgroup>
       if @after?.score() is some(score) {
-        <p class="leg">"Tour {game.seed} is complete"</p>
+        <p class="leg">"Tour {tour.number} is complete"</p>
         <h1>"You scored {wording.seconds(score)}"</h1>
       } else {
         <p class="leg">"{wording.leg_name(leg)}, on road {game.run.seed}"</p>
@@ -90,11 +89,11 @@ view LegResult(leg: Leg, ending: Ending) {
       <button class="ghost" on.click={game.show_title()}>"Menu"</button>
     </div>
   </header>
-  if @after is some(tour) {
+  if @after is some(after) {
     if @next_leg is some(next) {
-      <Handover leg={leg} race={game.run.race} next={next} setup={tour.setup()}/>
+      <Handover leg={leg} race={game.run.race} next={next} setup={after.setup()}/>
     } else {
-      <Finale tour={tour}/>
+      <Finale tour={after}/>
     }
   }
 }

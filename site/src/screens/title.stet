@@ -24,13 +24,16 @@ pub view Title() {
       }
     </ul>
     <p>
-      if game.tour is none {
-        "Reach the finish in the "
-        <b>"{seconds_allowed} seconds"</b>
-        " before sunset. You'll need red, but if any color fills "
-      } else {
-        "Finish " <b>"roads {wording.listed(Leg.all.map(leg => "{leg.road(game.seed)}"))}"</b>
-        ". Your urn and spare time carry on. If any color fills "
+      match game.choice {
+        :road(_) => {
+          "Reach the finish in the "
+          <b>"{seconds_allowed} seconds"</b>
+          " before sunset. You'll need red, but if any color fills "
+        }
+        :tour(tour) => {
+          "Finish " <b>"roads {wording.listed(Leg.all.map(leg => "{leg.road(tour.number)}"))}"</b>
+          ". Your urn and spare time carry on. If any color fills "
+        }
       }
       <b>"more than half the urn"</b> ", it takes over and you lose."
     </p>
@@ -54,22 +57,21 @@ pub view Title() {
 }
 
 view StartForm() {
-  var typed = "{game.seed}"
+  var typed = "{game.choice.number()}"
   live is_valid = seeds.parse(@typed) is not none
-  live is_tour = game.tour is not none
-  live noun = if @is_tour { "tour" } else { "road" }
-  live best_ticks = bests.road_ticks(game.seed)
-  live best_score = bests.tour_score(game.seed)
+  live noun = if game.choice is :tour(_) { "tour" } else { "road" }
+  live number = game.choice.number()
+  live best_ticks = bests.road_ticks(@number)
+  live best_score = bests.tour_score(@number)
 
   fn type_number(text: Str) {
     @typed = text
-    number = seeds.parse(text) else return
-    if @is_tour { game.choose_tour(number) } else { game.choose_road(number) }
+    if seeds.parse(text) is some(seed) { game.choose(game.choice.with_number(seed)) }
   }
 
   <form class="start" on.submit={if @is_valid { game.start() }}>
     <label for="road">
-      if @is_tour { "Tour" } else { "Road" }
+      if game.choice is :tour(_) { "Tour" } else { "Road" }
     </label>
     <input
       id="road"
@@ -83,32 +85,34 @@ view StartForm() {
       type="button"
       class="icon"
       aria-label="Pick a {@noun} at random"
-      on.click={type_number("{seeds.another(game.seed)}")}
+      on.click={type_number("{seeds.another(@number)}")}
     >
       <Icon name={icons.dices}/>
     </button>
     <div class="ways">
       <button class="primary" autofocus disabled={not @is_valid}>
-        if @is_tour { "Start a tour" } else { "Start the race" }
+        if game.choice is :tour(_) { "Start a tour" } else { "Start the race" }
       </button>
       <button
         type="button"
         disabled={not @is_valid}
-        on.click={if @is_tour { game.start_single_race() } else { game.start_tour() }}
+        on.click={
+          if game.choice is :tour(_) { game.start_single_race() } else { game.start_tour() }
+        }
       >
-        if @is_tour { "Start the race" } else { "Start a tour" }
+        if game.choice is :tour(_) { "Start the race" } else { "Start a tour" }
       </button>
     </div>
     if not @is_valid {
       <p class="hint danger" role="alert">"A {@noun} is a whole number from 1 to 99999999."</p>
     } else {
       if @best_score is some(best) {
-        <p class="hint">"Your best score on tour {game.seed} is {wording.seconds(best)}."</p>
+        <p class="hint">"Your best score on tour {@number} is {wording.seconds(best)}."</p>
       }
       if @best_ticks is some(best) {
         <p class="hint">
-          if @is_tour {
-            "Your best single race on road {game.seed} is {wording.seconds(best)}."
+          if game.choice is :tour(_) {
+            "Your best single race on road {@number} is {wording.seconds(best)}."
           } else {
             "Your best here is {wording.seconds(best)}. Its ghost will race you."
           }
