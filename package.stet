@@ -7,4 +7,9 @@ limits site
   // The owner wants no opt-out from the checks on attributes. extra/data_table would bring it in.
   nobody may use markup.attribute_text
 
+  // The race has to be ready for a phase before that begins, which game.stet sees to.
+  only site/src/game may use site/src/phases.begin_title, site/src/phases.begin_countdown
+  only site/src/game may use site/src/phases.begin_pause, site/src/phases.begin_ending
+  only site/src/game may use site/src/phases.tick
+
 ui site/

@@ -5,6 +5,7 @@ import ./bests
 import ./controls
 import ./game
 import ./keyboard
+import ./phases
 import ./picture/scene { Scene }
 import ./screens/hud
 import ./screens/pause { Pause }
@@ -32,18 +33,18 @@ task pause_on_leaving {
 view Page() {
   <main
     class="dark"
-    class.at-title={game.phase == :title}
-    class.in-race={game.is_in_race}
+    class.at-title={phases.current == :title}
+    class.in-race={phases.is_in_race}
     on.keydown={keyboard.press(event)}
     on.keyup={controls.release_key(event.code)}
   >
-    <div class="stage" hidden={game.phase == :results} on.contextmenu.prevent={}>
+    <div class="stage" hidden={phases.current == :results} on.contextmenu.prevent={}>
       <div class="wheel"><Scene/></div>
       <hud.Odds/>
-      if game.phase != :title { <hud.Dashboard/> }
+      if phases.current != :title { <hud.Dashboard/> }
       <hud.Tools/>
     </div>
-    match game.phase {
+    match phases.current {
       :title => <Title/>
       :paused => <Pause/>
       :results => if game.run.race.ending() is some(ending) { <Results ending={ending}/> }

@@ -1,42 +1,24 @@
-// The race that's on the screen, and the stages before and after it.
+// The race that's on the screen: choosing it, starting it and running it.
 import ./address
-import ./ball { Ball, Steer, ticks_per_second, tile_size }
+import ./ball { Ball, Steer }
 import ./bests
 import ./choice { Choice }
 import ./controls
+import ./frame_clock
 import ./ghost
-import ./picture/jar { Toss }
+import ./phases
 import ./pilot
 import ./race { Setup }
-import ./road { Seed }
-import ./run { Run }
 import ./seeds
 import ./sound
+import ./tosses
 import ./tour { Tour }
-
-const tick_ms = 1000.0 / F64(ticks_per_second)
-
-// A longer gap between frames counts as this much, so that a stall can't cost the race.
-const longest_frame_ms = 250.0
-
-const toss_ms = 700.0
-const ticks_per_count = 24
-const ending_ticks = 60
-
-// In `ending` the last moment of the race is held for a while, before the results.
-pub type Phase =
-  | title
-  | countdown(ticks_left: Int)
-  | racing
-  | paused
-  | ending(ticks_left: Int)
-  | results
-
-pub var phase = Phase.title
 
 pub var choice: Choice = address.read_choice() else :road(seeds.of_the_day(Clock.now()))
 pub var run = @choice.next_run()
-pub var tosses: List<Toss> = []
+
+// The ball as it was a tick ago.
+pub var ball_before = Ball {}
 
 // The road that's raced is the one that was chosen, or its tour's next leg with what that has
 // earned.
@@ -52,20 +34,6 @@ tested claim if ghost.so_far is some(rival) {
   rival.seed == @run.seed
     and (rival.race.ticks == @run.race.ticks
       or (rival.race.ticks < @run.race.ticks and rival.race.ending() == :finished))
-}
-
-// The ball as it was a tick ago, and the time that has passed since the latest tick.
-pub var ball_before = Ball {}
-var spare_ms = 0.0
-pub live tick_progress = @spare_ms / tick_ms
-
-pub live is_under_way = @phase is :countdown(_) | :racing
-pub live is_in_race = @phase is not :title | :results
-
-pub live count: Int? = if @phase is :countdown(ticks) {
-  ticks.ceil_div(ticks_per_count)
-} else {
-  none
 }
 
 // Only this writes the address, so starting the road of the day leaves it bare.
@@ -107,21 +75,18 @@ pub fn start() {
 }
 
 pub fn pause() {
-  if @is_under_way { @phase = :paused }
+  if phases.is_under_way { phases.begin_pause() }
+}
+
+pub fn resume() {
+  if phases.current == :paused { count_down() }
 }
 
 pub fn take_back() {
-  if @phase != :racing or @choice is :tour(_) or not @run.race.can_take_back() { return }
+  if phases.current != :racing or @choice is :tour(_) or not @run.race.can_take_back() { return }
   @run.take_back()
   ghost.rewind(to: @run.race.ticks)
   count_down()
-}
-
-pub fn count_down() {
-  @phase = :countdown(3 * ticks_per_count)
-  @spare_ms = 0.0
-  stand_still()
-  sound.count(is_go: false)
 }
 
 pub fn show_title() {
@@ -129,27 +94,26 @@ pub fn show_title() {
   @choice = @choice.with_number(@choice.number())
   reset()
   ghost.dismiss()
-  @phase = :title
+  phases.begin_title()
+}
+
+// Runs as many whole ticks as fit. They all get the steer that's held now.
+pub fn run_frame(gap_ms: F64) {
+  tosses.fly(frame_clock.add_frame(gap_ms))
+  while frame_clock.take_tick() { tick() }
 }
 
 fn reset() {
   @run = @choice.next_run()
   @ball_before = @run.race.ball
-  @tosses = []
+  tosses.clear()
 }
 
-// Runs as many whole ticks as fit, so that the race has the same pace at any frame rate. They all
-// get the steer that's held now.
-pub fn pass_time(ms: F64) {
-  elapsed = min(ms, longest_frame_ms)
-  for edit toss in @tosses { toss.progress += elapsed / toss_ms }
-  @tosses.retain(toss => toss.progress < 1.0)
-
-  @spare_ms += elapsed
-  while @spare_ms >= tick_ms {
-    @spare_ms -= tick_ms
-    tick()
-  }
+fn count_down() {
+  phases.begin_countdown()
+  frame_clock.restart()
+  stand_still()
+  sound.count(is_go: false)
 }
 
 fn stand_still() {
@@ -159,21 +123,21 @@ fn stand_still() {
 
 fn tick() {
   stand_still()
-  match @phase {
+  match phases.current {
     :title if Window.matches_media("(prefers-reduced-motion: reduce)") => {}
     :title if @run.race.ending() is not none => reset()
     :title => drive(pilot.steer(@run.race, :careful))
-    :countdown(ticks) => count_to(ticks - 1)
+    :countdown(_) => count_on()
     :racing => race_on()
-    :ending(ticks) if ticks > 1 => @phase = :ending(ticks - 1)
-    :ending(_) => @phase = :results
+    :ending(_) => phases.tick()
     :paused | :results => {}
   }
 }
 
-fn count_to(ticks_left: Int) {
-  @phase = if ticks_left > 0 { :countdown(ticks_left) } else { :racing }
-  if ticks_left % ticks_per_count == 0 { sound.count(is_go: ticks_left == 0) }
+fn count_on() {
+  count_before = copy phases.count
+  phases.tick()
+  if phases.count != count_before { sound.count(is_go: phases.count is none) }
 }
 
 fn race_on() {
@@ -187,14 +151,14 @@ fn race_on() {
     :tour(tour) => bests.note_leg(tour, @run)
   }
 
-  @phase = :ending(ending_ticks)
+  phases.begin_ending()
 }
 
 fn drive(steer: Steer) {
   beads_before = @run.race.road.urn.beads.size
   @run.step(steer)
   for bead in @run.race.road.urn.beads[beads_before..] {
-    @tosses.push(Toss { color: bead.color, lane: F64(@ball_before.across) / F64(tile_size) })
-    if @phase == :racing { sound.bead(bead.color, beads_before) }
+    tosses.throw(bead.color, from: @ball_before)
+    if phases.current == :racing { sound.bead(bead.color, beads_before) }
   }
 }

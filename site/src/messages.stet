@@ -1,6 +1,6 @@
 // The messages at the foot of the window, which style.css keeps out of a race.
 import widgets/toasts
-import ./game
+import ./phases
 
 pub type Save = best_runs | best_tours | sound
 
@@ -14,7 +14,7 @@ pub fn note_save(save: Save, has_failed: Bool) {
 }
 
 task tell_of_failed_saves {
-  run while @failed.size > 0 and not game.is_in_race
+  run while @failed.size > 0 and not phases.is_in_race
 
   _ = await toasts.show_with_button(
     "Your changes couldn't be saved on this device.",

@@ -5,15 +5,13 @@ import page
 import ../color { Color }
 import ../race { Race, sight_rows }
 import ../road { lanes }
+import ../tosses { Toss }
 import ../urn { Urn }
 import ./camera { Camera, Point, mix }
 import ./brushes { Pen, fill_circle, glow, stroke }
 import ./track
 
 const golden_angle = 2.399963
-
-// A bead on its way from the ball to the urn. `progress` goes from 0 to 1.
-pub data Toss { color: Color, lane: F64, progress: F64 = 0.0 }
 
 type Jar { center: Point, radius: F64 }
 
@@ -34,13 +32,13 @@ fn Jar.point(self, x: F64, y: F64) -> Point {
   Point { x: @center.x + x * @radius, y: @center.y + y * @radius }
 }
 
-pub fn draw(pen: Pen, camera: Camera, race: Race, tosses: [Toss]) {
+pub fn draw(pen: Pen, camera: Camera, race: Race, in_flight: [Toss]) {
   jar = jar_in_place() else return
   glow(pen, jar.center, jar.radius * 2.4, race.road.urn.leader().paint, 0.45)
   draw_pouring(pen, camera, jar, race)
   draw_glass(pen, jar)
   draw_beads(pen, jar, race.road.urn, camera.row * 0.06)
-  for toss in tosses { draw_toss(pen, camera, jar, toss) }
+  for toss in in_flight { draw_toss(pen, camera, jar, toss) }
 }
 
 fn draw_glass(pen: Pen, jar: Jar) {

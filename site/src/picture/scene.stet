@@ -1,8 +1,11 @@
 // Paints the whole scene, from the back to the front.
 import browser
+import ../frame_clock
 import ../game
 import ../ghost
+import ../phases
 import ../race { sight_rows }
+import ../tosses
 import ./camera { Camera, place_between }
 import ./jar
 import ./marble
@@ -19,9 +22,9 @@ fn animate(canvas: HTMLCanvasElement) {
   var last_frame = await Window.next_frame()
   loop {
     now = await Window.next_frame()
-    game.pass_time(now - last_frame)
+    game.run_frame(now - last_frame)
     last_frame = now
-    if game.phase == :results { continue }
+    if phases.current == :results { continue }
     (width, height) = fit(canvas, pen)
     draw(pen, width, height)
   }
@@ -29,7 +32,7 @@ fn animate(canvas: HTMLCanvasElement) {
 
 fn draw(pen: Pen, width: F64, height: F64) {
   race = game.run.race
-  place = place_between(game.ball_before, race.ball, game.tick_progress)
+  place = place_between(game.ball_before, race.ball, frame_clock.tick_progress)
   camera = Camera(width, height, place.row, race.bends)
   sky.draw(pen, camera, race)
 
@@ -38,13 +41,13 @@ fn draw(pen: Pen, width: F64, height: F64) {
   track.draw(pen, camera, race)
   marble.draw_trail(pen, camera, race.ball, place)
   draw_ghost(pen, camera)
-  jar.draw(pen, camera, race, game.tosses)
+  jar.draw(pen, camera, race, tosses.in_flight)
   if not is_below_road { marble.draw(pen, camera, race.ball, place) }
 }
 
 fn draw_ghost(pen: Pen, camera: Camera) {
   ball = ghost.so_far?.race.ball else return
-  place = place_between(ghost.ball_before, ball, game.tick_progress)
+  place = place_between(ghost.ball_before, ball, frame_clock.tick_progress)
   if not (-2.0 < place.row - camera.row < F64(sight_rows)) { return }
   pen.global_alpha = 0.5
   marble.draw(pen, camera, ball, place)

@@ -4,6 +4,7 @@ import ../ball { ticks_per_second }
 import ../color { Color }
 import ../controls
 import ../game
+import ../phases
 import ../race { course_rows }
 import ../sound
 import ../tour { Leg, ticks_per_prize }
@@ -43,7 +44,7 @@ pub view Dashboard() {
     <b role="timer" aria-label="Time to sunset">"{@seconds_left} s"</b>
     <small>{wording.distance(game.run.race)}</small>
   </div>
-  if game.is_under_way {
+  if phases.is_under_way {
     if game.run.race.ball.motion is :falling(_) {
       <p class="notice">"Off the edge!"</p>
     } else if @warning is some(warning) {
@@ -56,10 +57,10 @@ pub view Dashboard() {
   }
   if game.choice is :tour(tour) and tour.leg() is some(leg) {
     <Prize leg={leg}/>
-    if game.count is not none { <Briefing leg={leg}/> }
+    if phases.count is not none { <Briefing leg={leg}/> }
   }
-  if game.count is some(count) { <p class="count" role="status" key={count}>"{count}"</p> }
-  if game.phase is :ending(_) and game.run.race.ending() is some(ending) {
+  if phases.count is some(count) { <p class="count" role="status" key={count}>"{count}"</p> }
+  if phases.current is :ending(_) and game.run.race.ending() is some(ending) {
     <p class="verdict" role="status" style.color={if ending is :taken_over(color) { color.paint }}>
       {wording.headline(game.run.race, ending)}
     </p>
@@ -92,7 +93,7 @@ view Prize(leg: Leg) {
 }
 
 pub view Tools() {
-  <div class="tools" class.low={game.phase == :title}>
+  <div class="tools" class.low={phases.current == :title}>
     <button
       class="ghost icon"
       aria-label="Mute"
@@ -101,7 +102,7 @@ pub view Tools() {
     >
       <Icon name={if sound.is_muted { icons.volume_x } else { icons.volume_2 }}/>
     </button>
-    if game.is_under_way {
+    if phases.is_under_way {
       if game.choice is :road(_) { <TakeBack/> }
       <button class="ghost icon" aria-label="Pause" on.click={game.pause()}>
         <Icon name={icons.pause}/>

@@ -7,12 +7,12 @@ pub view Pause() {
   <dialog.Dialog
     class="pause"
     aria-label="Paused"
-    on.close={game.count_down()}
+    on.close={game.resume()}
     on.keydown={keyboard.press(event)}
   >
     <div class="stack">
       <h2>"Paused"</h2>
-      <button class="primary" autofocus on.click={game.count_down()}>"Resume"</button>
+      <button class="primary" autofocus on.click={game.resume()}>"Resume"</button>
       if game.choice is :road(_) {
         <button on.click={game.start()}>"Start over"</button>
       } else {
