@@ -7,6 +7,9 @@ limits site
   // The owner wants no opt-out from the checks on attributes. extra/data_table would bring it in.
   nobody may use markup.attribute_text
 
+  // A click on a tapped button needs this. The claims in app.stet keep it to that one call.
+  only site/src/taps may use browser.Navigation
+
   // The race has to be ready for a phase before that begins, which game.stet sees to.
   only site/src/game may use site/src/phases.begin_title, site/src/phases.begin_countdown
   only site/src/game may use site/src/phases.begin_pause, site/src/phases.begin_ending

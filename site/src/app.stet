@@ -12,6 +12,7 @@ import ./screens/pause { Pause }
 import ./screens/results { Results }
 import ./screens/title { Title }
 import ./sound
+import ./taps
 
 const config = site.Config { base: "./" }
 
@@ -20,6 +21,10 @@ claim never uses Storage.set except [bests.note_race, bests.note_leg, bests.rest
 
 claim never uses bests.note_race except [game.race_on]
 claim never uses bests.note_leg except [game.race_on]
+
+// The browser's Navigation, which counts as `network`, is only for clicking a tapped button.
+claim never uses network except [taps.click]
+claim never uses taps.click except [taps.lift]
 
 // A key that's let go in another window is never reported, so leaving lets go of them all.
 task pause_on_leaving {
