@@ -5,7 +5,7 @@ import ./phases
 
 // A browser gives a near miss to the button, and a finger that moves this little is still there.
 // It's less than the 15 pixels that Chromium would forgive, so that sliding just off a button
-// cancels the tap. The chart's distance, in screens/chart.stet, has to be more than those 15.
+// cancels the tap. The chart's distance, in screens/pointing.stet, has to be more than those 15.
 const wobble_pixels = 8.0
 
 const double_tap_pixels = 24.0

@@ -18,6 +18,20 @@ pub fn fit(canvas: HTMLCanvasElement, pen: Pen) -> (F64, F64) {
   (width, height)
 }
 
+// Keeps a still picture on a canvas. `paint` is given its width and height, and is called again
+// whenever its size or `version` changes.
+pub fn keep_painted(canvas: HTMLCanvasElement, paint: fn(Pen, F64, F64), version: fn() -> Int) {
+  pen = canvas.get_context("2d") else return
+  var painted: (F64, F64, Int, Int)? = none
+  loop {
+    (width, height) = fit(canvas, pen)
+    wanted = (width, height, Int(canvas.width), version())
+    if painted != wanted { paint(pen, width, height) }
+    painted = wanted
+    _ = await Window.next_frame()
+  }
+}
+
 pub fn trace_line(pen: Pen, points: [Point]) {
   pen.begin_path()
   for point in points { pen.line_to(point.x, point.y) }
