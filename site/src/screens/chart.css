@@ -46,15 +46,13 @@ canvas { width: 100%; cursor: crosshair; touch-action: pan-y; }
 .snowball canvas { height: clamp(9rem, 26vh, 18rem); cursor: auto; touch-action: auto; animation: unroll 1.2s ease-out; }
 .snowball .shares { font-size: 0.8rem; }
 
-/* With no room beside three sets of ribbons, their labels go below them. */
-@media (width < 40rem) {
-  .snowball { gap: 0.3rem; }
-  .snowball figure { grid-template-columns: minmax(0, 1fr); }
-  .snowball .shares { display: grid; gap: 0.3rem; }
-}
-
 @media (width < 40rem) {
   .chart { grid-template-columns: minmax(0, 1fr) 4.2rem; column-gap: 0.4rem; }
   .story { min-height: 4lh; }
   .shares { font-size: 0.75rem; }
+
+  /* With no room beside three sets of ribbons, their labels go below them. */
+  .snowball { gap: 0.3rem; }
+  .snowball figure { grid-template-columns: minmax(0, 1fr); }
+  .snowball .shares { display: grid; gap: 0.3rem; }
 }
