@@ -62,20 +62,26 @@ pub view Chart() {
     <h2>
       "Choose some rows to follow. Each bar is how much of the road they led to, and a tile can descend from several."
     </h2>
-    <Bars stretches={@stretches} legacies={@legacies} rows={@road.rows()} chosen={edit @chosen}/>
+    <Bars
+      stretches={@stretches}
+      legacies={@legacies}
+      rows={@road.rows()}
+      chosen={@chosen}
+      on.choose={@chosen = value}
+    />
   </div>
 }
 
 // A button for each stretch, which lines up with its part of the road's `rows` in the pictures.
-view Bars(stretches: [Stretch], legacies: [Legacy], rows: Int, edit chosen: Int) {
+view Bars(stretches: [Stretch], legacies: [Legacy], rows: Int, chosen: Int, on.choose: Int) {
   <div class="stretches">
     for i, stretch in stretches key i {
       <button
         class="plain"
-        aria-pressed={i == @chosen}
+        aria-pressed={i == chosen}
         aria-label="Follow {wording.rows(stretch)}"
         style.width="{F64(stretch.to - stretch.from) * 100.0 / F64(rows)}%"
-        on.click={@chosen = i}
+        on.click={on.choose(i)}
       >
         <b>"{legacies[i].percent}%"</b>
         <span class="column" style.height="{F64(legacies[i].percent) * 0.06}rem"></span>
