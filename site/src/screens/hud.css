@@ -45,14 +45,6 @@
 .bar { grid-column: 1 / -1; height: 0.45em; border-right: 2px solid var(--ink); background: #ffffff22; }
 .bar span { display: block; height: 100%; background: currentColor; transition: width 0.15s; }
 
-/* A gauge that's narrow for its type has its count on a second line. */
-@container (width < 26rem)
-    or ((width < 35rem) and (height >= 36rem))
-    or ((30rem <= width < 35rem) and (height < 27.5rem)) {
-  .gauge { align-items: center; }
-  .gauge small { display: block; }
-}
-
 .progress { position: absolute; inset: 0 0 auto; height: 5px; background: #ffffff22; }
 .progress span { display: block; height: 100%; background: var(--ink); transition: width 0.2s linear; }
 
@@ -66,25 +58,6 @@
 .tools button { color: var(--ink); font-size: 1.1rem; }
 .tools .take-back { flex-direction: column; gap: 0; height: 2.75rem; padding: 0 0.4rem; font-size: 0.8rem; line-height: 1.25; }
 .take-back small { display: flex; align-items: center; gap: 0.25em; color: inherit; font-size: 1em; font-weight: 700; }
-
-/* On a small screen, the clock and the buttons keep a row of their own along the top. */
-@container (width < 35rem) or ((width < 50rem) and (height < 36rem)) {
-  :global(.in-race) :is(.urn, .odds) { --top-row: 3.25rem; }
-  .clock { top: 0.5rem; }
-  .clock small { line-height: 1.2; }
-  .tools { top: 6px; }
-}
-
-/* A sideways phone has no height for that, so they keep a column at each side instead. */
-@container (30rem <= width < 50rem) and (height < 27.5rem) {
-  :global(.in-race) :is(.urn, .odds) { --top-row: 0px; }
-  :global(.in-race) .odds { padding-inline: 5.5rem; }
-  .tools { flex-direction: column-reverse; align-items: end; gap: 0; }
-
-  @container (width < 40rem) {
-    .clock small { max-width: 4.25rem; text-wrap: balance; }
-  }
-}
 
 .notice {
   position: absolute;
@@ -151,7 +124,53 @@
 .pads span:last-child { right: 0.75rem; }
 .pads .held { color: var(--night); background: var(--ink); }
 
-/* Above the title on a small phone, there's only room for the odds. */
+/* The rules above put the clock and the buttons in the top corners, beside the gauges. On a small
+   stage they'd run into the gauges, so it has one of the next two layouts, and never both:
+
+                           width under 30rem   30rem to 35rem   35rem to 50rem
+     height under 27.5rem  row                 columns          columns
+     27.5rem to 36rem      row                 row              row
+     36rem and over        row                 row              corners
+
+   From 50rem wide, the corners are always clear of the gauges. From 36rem high, the gauges are low
+   enough to pass under them, though below 35rem wide the buttons would still come near the urn.
+   27.5rem is the shortest upright screen that the game promises to fit, and 30rem is the narrowest
+   sideways one. layout.tests tries both sides of each of these sizes. */
+
+/* The clock and the buttons keep a row of their own along the top, with the urn below it. */
+@container (width < 30rem)
+    or ((width < 35rem) and (height >= 27.5rem))
+    or ((width < 50rem) and (27.5rem <= height < 36rem)) {
+  :global(.in-race) :is(.urn, .odds) { --top-row: 3.25rem; }
+  .clock { top: 0.5rem; }
+  .clock small { line-height: 1.2; }
+  .tools { top: 6px; }
+}
+
+/* A sideways phone has no height for that, so they keep a column at each side instead. */
+@container (30rem <= width < 50rem) and (height < 27.5rem) {
+  :global(.in-race) .odds { padding-inline: 5.5rem; }
+  .clock { top: 0.5rem; }
+  .clock small { line-height: 1.2; }
+  .tools { top: 6px; flex-direction: column-reverse; align-items: end; gap: 0; }
+
+  /* Below 40rem the gauges come right up to the columns, so the row count wraps to fit its own. */
+  @container (width < 40rem) {
+    .clock small { max-width: 4.25rem; text-wrap: balance; }
+  }
+}
+
+/* A gauge's count goes on a second line wherever "Yellow 100 beads" and its odds wouldn't fit on
+   one. That's below 26rem wide, and below 35rem if the type has grown with the stage's height, or
+   the columns have taken some of its width. */
+@container (width < 26rem)
+    or ((width < 35rem) and (height >= 36rem))
+    or ((30rem <= width < 35rem) and (height < 27.5rem)) {
+  .gauge { align-items: center; }
+  .gauge small { display: block; }
+}
+
+/* Above the title on a small phone, the stage is this short, and only has room for the odds. */
 @container (height < 18rem) {
   .gauge small { display: none; }
 }
