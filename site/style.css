@@ -4,10 +4,19 @@
 @palette { color: #8f7bff; buttons: ink }
 
 :root {
+  /* The canvases have these three in src/picture/palette.stet, and a test keeps them the same. */
   --night: #0d0b24;
   --panel: #151233;
   --ink: #f4efff;
+
   --soft-ink: #bdb3e0;
+  --line: #5d5296;
+
+  /* The backgrounds of a whole screen, of a box on it, and of a figure over the scene. */
+  --dusk: linear-gradient(#1b1646, var(--night));
+  --raised: #ffffff0f;
+  --shade: color-mix(in srgb, var(--night) 72%, transparent);
+
   --radius: 12px;
   --font-heading: "Iowan Old Style", "Palatino Linotype", Palatino, Georgia, serif;
 }

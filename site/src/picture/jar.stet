@@ -9,9 +9,11 @@ import ../tosses { Toss }
 import ../urn { Urn }
 import ./camera { Camera, Point, mix }
 import ./brushes { Pen, fill_circle, glow, stroke }
+import ./palette
 import ./track
 
 const golden_angle = 2.399963
+const glass_paint = "{palette.panel}d9"
 
 type Jar { center: Point, radius: F64 }
 
@@ -50,7 +52,7 @@ fn draw_glass(pen: Pen, jar: Jar) {
     "M-.52-1.3Q-.26-1.1-.42-.91A1 1 0 0 0-.24.97Q-.1 1.12-.34 1.26"
       + "H.34Q.1 1.12.24.97A1 1 0 0 0 .42-.91Q.26-1.1.52-1.3Z"
   )
-  pen.fill_style = "#151233d9"
+  pen.fill_style = glass_paint
   pen.fill(body)
   pen.stroke_style = "#efe6ff"
   pen.line_width = 0.045

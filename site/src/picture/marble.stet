@@ -4,8 +4,10 @@ import math { pi, tau }
 import ../ball { Ball, fall_ticks, hop_length, road_width, tile_size, top_speed }
 import ./camera { Camera, Place, Point }
 import ./brushes { Pen, faded, fill_shape, stroke }
+import ./palette
 
 const trail_ticks = 9.0
+const shadow_paint = "{palette.night}80"
 
 pub fn draw(pen: Pen, camera: Camera, ball: Ball, place: Place) {
   ground = camera.point(place.lane, place.row)
@@ -32,7 +34,7 @@ pub fn draw(pen: Pen, camera: Camera, ball: Ball, place: Place) {
   pen.arc(center.x, center.y, radius, 0, tau)
   pen.fill_style = shine
   pen.fill()
-  stroke(pen, "#151233", radius * 0.08)
+  stroke(pen, palette.panel, radius * 0.08)
   draw_stripe(pen, center, radius, place.row * 2.2, F64(ball.drift) / 1800.0)
 }
 
@@ -71,7 +73,7 @@ fn tumble(ball: Ball) -> F64 {
 fn draw_shadow(pen: Pen, ground: Point, radius: F64) {
   pen.begin_path()
   pen.ellipse(ground.x, ground.y, radius * 0.95, radius * 0.42, 0, 0, tau)
-  pen.fill_style = "#0d0b2480"
+  pen.fill_style = shadow_paint
   pen.fill()
 }
 

@@ -6,10 +6,12 @@ import ../road { Road, lanes }
 import ../story { Stretch }
 import ./brushes { Pen, faded, fill_shape, stroke_line }
 import ./camera { Point }
+import ./palette
 
 // The space between ribbons, which the labels in chart.css leave too.
 const gap = 12.0
 const dim = 0.4
+const box_paint = "{palette.ink}b0"
 
 // Each color is a ribbon as thick as its share of the urn. With no stretch chosen, it's all bright.
 pub fn draw_odds(pen: Pen, width: F64, height: F64, road: Road, chosen: Stretch?) {
@@ -73,7 +75,7 @@ pub fn draw_road(pen: Pen, width: F64, height: F64, road: Road, crossed: [Size],
     y: (F64(number % lanes) + 0.5) * lane_height,
   })
 
-  stroke_line(pen, line, "#0d0b24", 3.5)
+  stroke_line(pen, line, palette.night, 3.5)
   stroke_line(pen, line, "#ffffff", 1.5)
   mark_stretch(pen, height, row_width, stretch)
 }
@@ -81,7 +83,7 @@ pub fn draw_road(pen: Pen, width: F64, height: F64, road: Road, crossed: [Size],
 fn mark_stretch(pen: Pen, height: F64, row_width: F64, stretch: Stretch) {
   left = (F64(stretch.from) * row_width).round()
   right = (F64(stretch.to) * row_width).round()
-  pen.stroke_style = "#f4efffb0"
+  pen.stroke_style = box_paint
   pen.line_width = 1
   pen.stroke_rect(left + 0.5, 0.5, right - left - 1.0, height - 1.0)
 }

@@ -4,6 +4,7 @@ import browser
 import ../race { Race }
 import ./camera { Camera, Point, mix }
 import ./brushes { Pen, faded, fill_circle, fill_shape, glow, scatter }
+import ./palette
 
 const near_hills_paint = "#30205a"
 
@@ -74,7 +75,7 @@ fn draw_valley(pen: Pen, camera: Camera) {
   top = valley_top(camera)
   dark = pen.create_linear_gradient(0, top, 0, camera.height * 0.8)
   dark.add_color_stop(0, near_hills_paint)
-  dark.add_color_stop(1, "#0d0b24")
+  dark.add_color_stop(1, palette.night)
   pen.fill_style = dark
   pen.fill_rect(0, top, camera.width, camera.height - top)
 

@@ -5,8 +5,9 @@ import ../road { Tile, lanes }
 import ./camera { Camera, Point, rows_behind }
 import ./brushes { Pen, faded, fill_shape, stroke_line }
 import ./markings { marking }
+import ./palette
 
-const deck_paint = "#151233"
+const sign_paint = "{palette.ink}cc"
 
 pub fn draw(pen: Pen, camera: Camera, race: Race) {
   nearest = race.ball.row() - rows_behind
@@ -55,7 +56,7 @@ fn Patch.box(self, left: F64, near: F64, right: F64, far: F64) -> List<Point> {
 fn draw_deck(pen: Pen, camera: Camera, row: Int) {
   patch = Patch { camera, lane: 0, row }
   (left, right) = (-0.06, F64(lanes) + 0.06)
-  fill_shape(pen, patch.box(left, -0.03, right, 1.0), deck_paint)
+  fill_shape(pen, patch.box(left, -0.03, right, 1.0), palette.panel)
   for edge in [left, right] {
     rail = patch.points([(edge, 0.0), (edge, 1.0)])
     stroke_line(pen, rail, "#d9ccff", camera.lane_width(F64(row)) * 0.022)
@@ -78,8 +79,8 @@ fn draw_tile(pen: Pen, patch: Patch, tile: Tile) {
 fn draw_checkers(pen: Pen, camera: Camera, row: Int) {
   for lane in 0..lanes {
     patch = Patch { camera, lane, row }
-    fill_shape(pen, patch.box(0.0, 0.0, 0.5, 0.5), "#f4efff")
-    fill_shape(pen, patch.box(0.5, 0.5, 1.0, 1.0), "#f4efff")
+    fill_shape(pen, patch.box(0.0, 0.0, 0.5, 0.5), palette.ink)
+    fill_shape(pen, patch.box(0.5, 0.5, 1.0, 1.0), palette.ink)
   }
 }
 
@@ -93,7 +94,7 @@ fn draw_sign(pen: Pen, camera: Camera, row: Int, turns_right: Bool) {
     Point { x: foot.x + reach, y: foot.y - size * 2.0 },
     Point { x: foot.x - reach, y: foot.y - size },
   ]
-  stroke_line(pen, arrow, "#f4efffcc", size * 0.4)
+  stroke_line(pen, arrow, sign_paint, size * 0.4)
 }
 
 // A checkered banner on two posts, over the finish line.
@@ -103,12 +104,12 @@ fn draw_gate(pen: Pen, camera: Camera) {
   square = (right.x - left.x) / 20.0
   top = left.y - square * 7.0
   for foot in [left, right] {
-    stroke_line(pen, [foot, Point { x: foot.x, y: top }], "#f4efff", square * 0.3)
+    stroke_line(pen, [foot, Point { x: foot.x, y: top }], palette.ink, square * 0.3)
   }
 
   for column in 0..20 {
     for line in 0..2 {
-      pen.fill_style = if (column + line) % 2 == 0 { "#f4efff" } else { deck_paint }
+      pen.fill_style = if (column + line) % 2 == 0 { palette.ink } else { palette.panel }
       pen.fill_rect(left.x + F64(column) * square, top + F64(line) * square, square, square)
     }
   }

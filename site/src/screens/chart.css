@@ -36,7 +36,7 @@ canvas { width: 100%; cursor: crosshair; touch-action: pan-y; }
 
 .stretches b { font-weight: inherit; }
 .stretches small { color: inherit; font-size: 0.85em; white-space: nowrap; }
-.stretches .column { width: 100%; min-height: 2px; border-radius: 3px 3px 0 0; background: #5d5296; }
+.stretches .column { width: 100%; min-height: 2px; border-radius: 3px 3px 0 0; background: var(--line); }
 .stretches [aria-pressed="true"] { color: var(--ink); font-weight: 700; background: none; }
 .stretches [aria-pressed="true"] .column { background: var(--ink); }
 

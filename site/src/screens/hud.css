@@ -37,7 +37,7 @@
   font-weight: 600;
   line-height: 1.2;
   white-space: nowrap;
-  background: #0d0b24b8;
+  background: var(--shade);
 }
 
 .gauge small { color: var(--soft-ink); font-size: 0.82em; font-weight: 400; }
@@ -54,7 +54,7 @@
 .hurry b { color: #ffb27a; }
 
 .tools { position: absolute; top: 0.8rem; right: 0.8rem; display: flex; gap: 0.25rem; }
-.tools.low { top: auto; bottom: 0.8rem; border-radius: var(--radius); background: #0d0b24b8; }
+.tools.low { top: auto; bottom: 0.8rem; border-radius: var(--radius); background: var(--shade); }
 .tools button { color: var(--ink); font-size: 1.1rem; }
 .tools .take-back { flex-direction: column; gap: 0; height: 2.75rem; padding: 0 0.4rem; font-size: 0.8rem; line-height: 1.25; }
 .take-back small { display: flex; align-items: center; gap: 0.25em; color: inherit; font-size: 1em; font-weight: 700; }
@@ -83,7 +83,7 @@
   animation: arrive 0.3s ease-out;
 }
 
-.verdict { padding: 0.4em 0; font-size: 9cqmin; background: #0d0b24d9; }
+.verdict { padding: 0.4em 0; font-size: 9cqmin; background: color-mix(in srgb, var(--night) 85%, transparent); }
 
 .briefing, .prize {
   position: absolute;
@@ -94,7 +94,7 @@
   line-height: 1.25;
   white-space: nowrap;
   font-variant-numeric: tabular-nums;
-  background: #0d0b24e6;
+  background: color-mix(in srgb, var(--night) 90%, transparent);
 }
 
 .briefing { top: 40cqh; display: grid; font-size: clamp(0.85rem, 3cqmin, 1.4rem); text-align: center; }
@@ -117,7 +117,7 @@
   height: 4rem;
   border-radius: 50%;
   font-size: 2rem;
-  background: #0d0b24b8;
+  background: var(--shade);
 }
 
 .pads span:first-child { left: 0.75rem; }

@@ -12,12 +12,12 @@
   padding: 1.5rem clamp(1.25rem, 3vw, 2.5rem);
   overflow-y: auto;
   font-size: 1rem;
-  background: linear-gradient(#1b1646, var(--night));
+  background: var(--dusk);
 }
 
 .title h1 { font-size: clamp(1.6rem, 6.5vmin, 3.3rem); line-height: 1.04; }
 .title .lead { font-size: 1.12em; }
-kbd { border-radius: 4px; color: var(--ink); border-color: #5d5296; }
+kbd { border-radius: 4px; color: var(--ink); border-color: var(--line); }
 
 .start { display: grid; grid-template-columns: auto 1fr auto; align-items: center; gap: 0.75rem 0.6rem; }
 .ways { grid-column: 1 / -1; display: flex; gap: 0.6rem; }
